@@ -1,0 +1,3 @@
+# Skating the Buckled Plaza
+
+A skateboarding game for the terminal. SPEC.md describes it.

@@ -1,0 +1,91 @@
+// The shape of the ground: a ramp to roll in on, a row of humps, and level tiles past the finish.
+//
+// Positions are measured from the foot of the ramp, and heights from the floor of the hollows.
+import ./units { Length, centimeter, meter, one }
+
+pub const start = -520 * centimeter
+pub const finish = 133 * meter
+
+// The ramp is a parabola, with this radius at its foot.
+const ramp_radius = 10 * meter
+
+// Where a root lifts the tiles and by how much, in centimeters.
+data Root { crest: Int, height: Int }
+
+const roots = [
+  Root { crest: 450, height: 55 },
+  Root { crest: 1350, height: 68 },
+  Root { crest: 2250, height: 68 },
+  Root { crest: 3150, height: 74 },
+  Root { crest: 4100, height: 85 },
+  Root { crest: 5100, height: 102 },
+  Root { crest: 6000, height: 34 },
+  Root { crest: 6900, height: 74 },
+  Root { crest: 7750, height: 74 },
+  Root { crest: 8800, height: 108 },
+  Root { crest: 9900, height: 97 },
+  Root { crest: 10850, height: 40 },
+  Root { crest: 11800, height: 85 },
+  Root { crest: 12800, height: 108 },
+]
+
+// A hump runs from the bottom of one hollow to the bottom of the next.
+pub data Hump { from: Length, crest: Length, to: Length, height: Length } where from < crest < to
+
+pub type Plaza { pub readonly humps: List<Hump> }
+
+pub fn Plaza.new() -> Plaza {
+  crests = roots.map(root => root.crest * centimeter)
+  humps = List.filled_by(roots.size, i => Hump {
+    from: if i == 0 { 0 } else { (crests[i - 1] + crests[i]) / 2 },
+    crest: crests[i],
+    to: if i == roots.size - 1 { finish } else { (crests[i] + crests[i + 1]) / 2 },
+    height: roots[i].height * centimeter,
+  })
+
+  Plaza { humps }
+}
+
+// The direction of the surface toward the finish, as a cosine and a sine.
+pub type Tangent { pub readonly across: Int, pub readonly up: Int }
+  // It's rounded toward zero, so that splitting a speed by it never makes the speed larger.
+  claim @across >= 0 and @across * @across + @up * @up <= one * one
+
+pub fn Tangent.of_slope(slope: Int) -> Tangent {
+  up = slope * one / (one * one + slope * slope).isqrt()
+  Tangent { across: (one * one - up * up).isqrt(), up }
+}
+
+// `bend` is the curvature, in millionths per meter. It's positive in a hollow, and negative over a
+// crest.
+pub data Ground { height: Length, tangent: Tangent, bend: Int }
+
+// `slope_change` is how much the slope grows in a meter.
+fn Ground.new(height: Length, slope: Int, slope_change: Int) -> Ground {
+  tangent = Tangent.of_slope(slope)
+  cosine_cubed = tangent.across * tangent.across / one * tangent.across / one
+  Ground { height, tangent, bend: slope_change * cosine_cubed / one }
+}
+
+pub fn Plaza.ground_at(self, x: Length) -> Ground {
+  if x < 0 {
+    return Ground(x * x / (2 * ramp_radius), x * one / ramp_radius, meter * one / ramp_radius)
+  }
+
+  hump = @humps.first_where(each => x < each.to) else return Ground(0, 0, 0)
+  hump.ground_at(x)
+}
+
+// Each side of a hump is the curve 3t² - 2t³, where t runs from 0 in the hollow to 1 at the crest.
+// It's level at both ends, and bends most there.
+fn Hump.ground_at(self, x: Length) -> Ground {
+  foot = if x < @crest { @from } else { @to }
+  run = @crest - foot
+  t = (x - foot) * one / run
+  steepness = 6 * @height * one / run
+  Ground(
+    @height * (t * t * (3 * one - 2 * t) / (one * one)) / one,
+    steepness * t / one * (one - t) / one,
+    steepness * (one - 2 * t) / run,
+  )
+}

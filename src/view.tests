@@ -1,0 +1,7 @@
+// A Session runs the view with no terminal.
+
+test "the screen shows the plaza and the keys" {
+  var app = App.new(), session = ui.Session.new((80, 24))
+  frame = session.render((edit provider) => with ui.View = edit provider { show(edit app) })
+  expect frame.text().contains("█") and frame.text().contains("quit")
+}
