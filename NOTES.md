@@ -5,7 +5,8 @@
   surface, and also that jumps pay off only on a downward slope. By the first rule alone, hopping
   onto each crest gains height for nothing, and in a trial it was the fastest way across. So on
   level or rising ground the legs give way after the landing: the board keeps the motion along the
-  surface, but no more speed than it would have had by rolling there.
+  surface, but no more speed than it would have had by rolling there. If rolling would
+  never have got that high, the board stops dead.
 - **How can a time be beaten, if the roots grow after every lap?** Any stage that has been reached
   can be ridden again, exactly as it was.
 

@@ -1,5 +1,5 @@
 // How the board moves. There's no push: gravity, friction and the rider's legs are the only forces.
-import ./plaza { Plaza }
+import ./plaza { Ground, Plaza, Tangent }
 import ./units { Length, Speed, centimeter, meter, one }
 
 pub const ticks_per_second = 100
@@ -20,28 +20,81 @@ pub type Stance = standing | crouched
 // How many ticks of a stroke the rider is below standing.
 pub type Depth = Int where 0 <= it <= stroke_ticks
 
+// The upward speed that a jump from a full crouch adds.
+const full_spring = 280 * centimeter
+
+// A slope gentler than 1 in 20 counts as level.
+const level_limit = one / 20
+
 // The speed is along the surface, and is negative when rolling back.
 pub data Roll { x: Length, speed: Speed }
 
+pub data Flight {
+  x: Length,
+  clearance: Size,  // above the ground
+  across: Speed,
+  up: Speed,
+  takeoff_energy: Int,  // without the jump's spring
+}
+
+pub type Motion = rolling(Roll) | flying(Flight)
+
+// As the board meets it, so rolling back turns a rising slope into a downward one.
+pub type Slope = downward | level | rising
+
+pub data Landing { slope: Slope, speed_before: Speed, speed_after: Speed }
+
 // `stance` is what the player asked for, and `depth` follows it.
 pub type Skater {
-  pub readonly motion: Roll,
+  pub readonly motion: Motion,
   pub readonly stance: Stance,
   pub readonly depth: Depth,
 }
 
 // The rider begins at rest on the ramp, crouched and ready for the first hollow.
 pub fn Skater.new() -> Skater {
-  Skater { motion: Roll { x: plaza.start, speed: 0 }, stance: :crouched, depth: stroke_ticks }
+  Skater {
+    motion: :rolling(Roll { x: plaza.start, speed: 0 }),
+    stance: :crouched,
+    depth: stroke_ticks,
+  }
 }
 
-pub fn Skater.x(self) -> Length { @motion.x }
+pub fn Skater.x(self) -> Length {
+  match @motion {
+    :rolling(roll) => roll.x
+    :flying(flight) => flight.x
+  }
+}
+
+// This is negative when the board is going back toward the start.
+pub fn Skater.speed(self) -> Speed {
+  match @motion {
+    :rolling(roll) => roll.speed
+    :flying(flight) => if flight.across < 0 { -flight.speed() } else { flight.speed() }
+  }
+}
+
+fn Flight.speed(self) -> Speed { (@across * @across + @up * @up).isqrt() }
 
 // Energy is counted as the square of the speed that it would give on the floor of a hollow.
-pub fn Skater.energy(self, place: Plaza) -> Int { @motion.energy(place) }
+pub fn Skater.energy(self, place: Plaza) -> Int {
+  claim result == energy_over(place.ground_at(@x()), @motion)
 
-fn Roll.energy(self, place: Plaza) -> Int {
-  @speed * @speed + 2 * gravity * place.ground_at(@x).height
+  potential = 2 * gravity * place.ground_at(@x()).height
+  match @motion {
+    :rolling(roll) => potential + roll.speed * roll.speed
+    :flying(air) =>
+      potential + 2 * gravity * air.clearance + air.across * air.across + air.up * air.up
+  }
+}
+
+spec fn energy_over(ground: Ground, motion: Motion) -> Int {
+  match motion {
+    :rolling(roll) => roll.speed * roll.speed + 2 * gravity * ground.height
+    :flying(air) =>
+      air.across * air.across + air.up * air.up + 2 * gravity * (ground.height + air.clearance)
+  }
 }
 
 pub fn Skater.take_stance(edit self, stance: Stance) {
@@ -50,10 +103,40 @@ pub fn Skater.take_stance(edit self, stance: Stance) {
   @stance = stance
 }
 
-// Moves on by one tick.
-pub fn Skater.step(edit self, place: Plaza) {
-  // **No free speed.** Unless the legs move, speed is only ever bought with height.
-  claim if @depth == old @depth { @energy(place) <= (old self).energy(place) }
+// A jump straightens the legs all at once, so it's as strong as the crouch was deep.
+pub fn Skater.jump(edit self, place: Plaza) {
+  claim if old @motion is :flying(_) or old @depth == 0 { self == old self }
+  claim if old @motion is :rolling(roll) and old @depth > 0 {
+    @depth == 0
+      and @motion is :flying(flight)
+      and flight.takeoff_energy == energy_over(place.ground_at(roll.x), :rolling(roll))
+  }
+
+  :rolling(roll) = @motion else return
+  if @depth == 0 { return }
+  var flight = roll.launched(place.ground_at(roll.x))
+  flight.up += full_spring * @depth / stroke_ticks
+  self = Skater { motion: :flying(flight), stance: :standing, depth: 0 }
+}
+
+// Moves on by one tick, and returns the landing if a flight has ended.
+pub fn Skater.step(edit self, place: Plaza) -> Landing? {
+  // **No free speed.** Unless the legs move against the ground, speed is only bought with height.
+  claim if @depth == old @depth or old @motion is :flying(_) {
+    energy_over(place.ground_at(@x()), @motion)
+      <= energy_over(place.ground_at((old self).x()), old @motion)
+  }
+
+  // **A jump pays off only on a downward slope.** Anywhere else, the board stops or has no more
+  // energy than it had before the jump.
+  claim if old @motion is :flying(flight) {
+    match @motion {
+      :flying(later) => later.takeoff_energy == flight.takeoff_energy
+      :rolling(roll) => is_downhill(place.ground_at(roll.x).tangent, roll.speed)
+        or roll.speed == 0
+        or energy_over(place.ground_at(roll.x), @motion) <= flight.takeoff_energy
+    }
+  }
 
   depth = match @stance {
     :standing => max(@depth - 1, 0)
@@ -62,8 +145,27 @@ pub fn Skater.step(edit self, place: Plaza) {
 
   rise = (@depth - depth) * rise_per_tick
   @depth = depth
-  speed = pumped(@motion.speed, place.ground_at(@motion.x).bend, rise)
-  @motion = Roll { x: @motion.x, speed }.rolled(place)
+  match @motion {
+    :rolling(roll) => {
+      speed = pumped(roll.speed, place.ground_at(roll.x).bend, rise)
+      @motion = Roll { x: roll.x, speed }.advanced(place, depth)
+    }
+    :flying(flight) => {
+      next = flight.flown(place) else {
+        landing = flight.landing(place.ground_at(flight.x))
+        @motion = :rolling(Roll { x: flight.x, speed: landing.speed_after })
+        return landing
+      }
+
+      @motion = :flying(next)
+    }
+  }
+
+  none
+}
+
+spec fn is_downhill(tangent: Tangent, speed: Speed) -> Bool {
+  speed > 0 and 20 * tangent.up <= -one or speed < 0 and 20 * tangent.up >= one
 }
 
 // On a curve, a body that moves toward the center speeds up, as a spinning dancer does by pulling
@@ -77,10 +179,27 @@ fn pumped(speed: Speed, bend: Int, rise: Length) -> Speed {
   speed + speed * (bend * rise / meter) / one
 }
 
+fn Roll.advanced(self, place: Plaza, depth: Depth) -> Motion {
+  ground = place.ground_at(@x)
+  if is_thrown_off(ground, @speed, depth) and @launched(ground).flown(place) is some(flight) {
+    return :flying(flight)
+  }
+
+  :rolling(@rolled(place))
+}
+
+// A crest throws the board off when it curves away too sharply for the speed. Bent knees soak some
+// of that up, so the limit runs from 1.2 times gravity when standing to 2.4 in a full crouch.
+fn is_thrown_off(ground: Ground, speed: Speed, depth: Depth) -> Bool {
+  lift = speed * speed / meter * -ground.bend / one
+  lift > gravity * 12 * (stroke_ticks + depth) / (10 * stroke_ticks)
+}
+
 // The new speed comes from the change in height, and not from a sum of accelerations, whose errors
 // could add up to free speed.
 fn Roll.rolled(self, place: Plaza) -> Roll {
-  claim result.energy(place) <= @energy(place)
+  claim energy_over(place.ground_at(result.x), :rolling(result))
+    <= energy_over(place.ground_at(@x), :rolling(self))
 
   here = place.ground_at(@x)
   speed = slowed(@speed, rolling_friction)
@@ -93,10 +212,102 @@ fn Roll.rolled(self, place: Plaza) -> Roll {
   Roll { x, speed: if average < 0 { -squared.isqrt() } else { squared.isqrt() } }
 }
 
+fn Roll.launched(self, ground: Ground) -> Flight {
+  claim energy_over(ground, :flying(result)) <= energy_over(ground, :rolling(self))
+
+  tangent = ground.tangent
+  proof splitting_adds_nothing(@speed, tangent.across, tangent.up)
+  Flight {
+    x: @x,
+    clearance: 0,
+    across: @speed * tangent.across / one,
+    up: @speed * tangent.up / one,
+    takeoff_energy: @speed * @speed + 2 * gravity * ground.height,
+  }
+}
+
+// Returns none if this tick would take the board into the ground. It then lands where it is, since
+// lifting it back out would be free height.
+fn Flight.flown(self, place: Plaza) -> Flight? {
+  claim if result is some(next) {
+    energy_over(place.ground_at(next.x), :flying(next))
+      <= energy_over(place.ground_at(@x), :flying(self))
+  }
+
+  fall = gravity / ticks_per_second
+  across = slowed(@across, 0)
+  x = @x + across / ticks_per_second
+  y = place.ground_at(@x).height + @clearance + (@up - fall / 2).floor_div(ticks_per_second)
+  clearance = try Size.of(y - place.ground_at(x).height)
+  Flight { ..self, x, clearance, across, up: @up - fall }
+}
+
+fn Flight.landing(self, ground: Ground) -> Landing {
+  // **A landing keeps just the motion along the surface.** It keeps all of that on a downward
+  // slope, and anywhere else unless it would leave more energy than there was before the jump.
+  spec along = (@across * ground.tangent.across + @up * ground.tangent.up) / one
+  claim 0 <= result.speed_after <= along or along <= result.speed_after <= 0
+  claim if is_downhill(ground.tangent, along)
+      or along * along + 2 * gravity * ground.height <= @takeoff_energy {
+    result.speed_after == along
+  }
+
+  // No landing makes the board faster than it was in the air.
+  claim result.speed_after * result.speed_after <= @across * @across + @up * @up
+
+  kept = (@across * ground.tangent.across + @up * ground.tangent.up) / one
+  proof projecting_adds_nothing(@across, @up, ground.tangent.across, ground.tangent.up)
+  slope = slope_met(ground.tangent, kept)
+  if slope is :downward {
+    return Landing { slope, speed_before: @speed(), speed_after: kept }
+  }
+
+  // The legs give way. Otherwise a hop onto each crest would climb it for nothing.
+  rolling_speed = max(@takeoff_energy - 2 * gravity * ground.height, 0).isqrt()
+  Landing { slope, speed_before: @speed(), speed_after: kept.clamp(-rolling_speed, rolling_speed) }
+}
+
+fn slope_met(tangent: Tangent, speed: Speed) -> Slope {
+  climb = if speed < 0 { -tangent.up } else { tangent.up }
+  if climb <= -level_limit { :downward } else if climb < level_limit { :level } else { :rising }
+}
+
 // Returns what's left of a speed after a tick of this friction, and of the air's.
 fn slowed(speed: Speed, friction: Size) -> Speed {
   claim result * result <= speed * speed
 
   loss = (friction + speed * speed / drag_distance) / ticks_per_second
   if speed < 0 { min(speed + loss, 0) } else { max(speed - loss, 0) }
+}
+
+proof fn rounding_shrinks(n: Int) {
+  claim (n / one) * (n / one) * one * one <= n * n
+
+  spec whole = n / one * one
+  prove 0 <= whole <= n or n <= whole <= 0
+  prove whole * whole <= n * n
+}
+
+proof fn splitting_adds_nothing(speed: Int, cosine: Int, sine: Int) {
+  require cosine * cosine + sine * sine <= one * one
+  claim (speed * cosine / one) * (speed * cosine / one)
+      + (speed * sine / one) * (speed * sine / one)
+    <= speed * speed
+
+  rounding_shrinks(speed * cosine)
+  rounding_shrinks(speed * sine)
+  mul_monotonic(cosine * cosine + sine * sine, one * one, speed * speed)
+}
+
+// This is the Cauchy-Schwarz inequality, with rounding.
+proof fn projecting_adds_nothing(x: Int, y: Int, cosine: Int, sine: Int) {
+  require cosine * cosine + sine * sine <= one * one
+  claim ((x * cosine + y * sine) / one) * ((x * cosine + y * sine) / one) <= x * x + y * y
+
+  spec along = x * cosine + y * sine
+  spec normal = y * cosine - x * sine
+  rounding_shrinks(along)
+  prove along * along + normal * normal == (cosine * cosine + sine * sine) * (x * x + y * y)
+  prove normal * normal >= 0
+  mul_monotonic(cosine * cosine + sine * sine, one * one, x * x + y * y)
 }

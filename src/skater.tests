@@ -1,6 +1,6 @@
 fn rolling_at(x: Length, speed: Speed, stance: Stance) -> Skater {
   Skater {
-    motion: Roll { x, speed },
+    motion: :rolling(Roll { x, speed }),
     stance,
     depth: if stance is :crouched { stroke_ticks } else { 0 },
   }
@@ -11,7 +11,7 @@ fn energy_after_stroke(x: Length, from: Stance, to: Stance) -> Int {
   place = Plaza.new()
   var skater = rolling_at(x - 60 * centimeter, 5 * meter, from)
   skater.take_stance(to)
-  for _ in 0..stroke_ticks { skater.step(place) }
+  for _ in 0..stroke_ticks { _ = skater.step(place) }
   skater.energy(place)
 }
 
@@ -43,19 +43,87 @@ test "rising by a hundredth of the hollow's radius adds a hundredth to the speed
 test "the ramp gives the speed of a fall from its height, less a little friction" {
   place = Plaza.new()
   var skater = Skater.new()
-  while skater.x() < 0 { skater.step(place) }
+  while skater.x() < 0 { _ = skater.step(place) }
 
   // A fall of 1.352 m gives 5.15 m/s.
-  expect 490 * centimeter < skater.motion.speed < 515 * centimeter
+  expect 490 * centimeter < skater.speed() < 515 * centimeter
 }
 
 test "a board that can't clear a hump rolls back" {
   place = Plaza.new()
   var skater = rolling_at(0, 2 * meter, :standing)
   for _ in 0..300 {
-    skater.step(place)
+    _ = skater.step(place)
     expect skater.x() < place.humps[0].crest
   }
 
-  expect skater.motion.speed < 0
+  expect skater.speed() < 0
+}
+
+// Steps until the board lands.
+fn Skater.fly(edit self, place: Plaza) -> Landing {
+  for _ in 0..500 {
+    if @step(place) is some(landing) { return landing }
+  }
+
+  panic("it never landed")
+}
+
+test "a jump on level ground lasts over half a second, and gains nothing" {
+  place = Plaza.new()
+  var skater = rolling_at(plaza.finish, 5 * meter, :crouched)
+  skater.jump(place)
+  landing = skater.fly(place)
+  expect landing.slope == :level and 480 * centimeter < landing.speed_after < 5 * meter
+  expect 270 * centimeter < skater.x() - plaza.finish < 290 * centimeter
+}
+
+test "a landing keeps the part of the motion that runs along the surface" {
+  // The ground falls 3 in 4, so its tangent is (0.8, -0.6).
+  ground = Ground { height: 0, tangent: Tangent.of_slope(-3 * one / 4), bend: 0 }
+  for (across, up, kept) in [(40, -30, 50), (40, 0, 32), (0, -50, 30), (-30, -40, 0)] {
+    flight = Flight {
+      x: 0,
+      clearance: 0,
+      across: across * meter,
+      up: up * meter,
+      takeoff_energy: 0,
+    }
+
+    expect flight.landing(ground).speed_after == kept * meter
+  }
+}
+
+test "of all the jumps along the plaza, many gain, and each of those lands on a downward slope" {
+  place = Plaza.new()
+  speed = each(3, 5, 7) * meter
+  var gains = 0
+  for x in 0..plaza.finish by 50 * centimeter {
+    var skater = rolling_at(x, speed, :crouched)
+    before = skater.energy(place)
+    skater.jump(place)
+    landing = skater.fly(place)
+
+    // A slow hop can end higher up a hump than rolling would have, but then the board stops dead.
+    if skater.energy(place) > before and skater.speed() != 0 {
+      gains += 1
+      expect landing.slope == :downward
+    }
+  }
+
+  expect gains >= 10
+}
+
+fn is_thrown_by_first_crest(speed: Speed, stance: Stance) -> Bool {
+  place = Plaza.new()
+  var skater = rolling_at(place.humps[0].crest - centimeter, speed, stance)
+  _ = skater.step(place)
+  skater.motion is :flying(_)
+}
+
+test "a fast board is thrown off a crest, and a crouch holds it down for longer" {
+  expect not is_thrown_by_first_crest(7 * meter, :standing)
+  expect is_thrown_by_first_crest(10 * meter, :standing)
+  expect not is_thrown_by_first_crest(10 * meter, :crouched)
+  expect is_thrown_by_first_crest(13 * meter, :crouched)
 }
