@@ -1,0 +1,66 @@
+import ./riders { pump, ride }
+import ./units { meter }
+
+test "pumping in rhythm crosses the plaza, and better timing is faster" {
+  good = ride(Plaza.new(), current => pump(current))
+  lead_ms = each(0, 270)
+  sloppy = ride(Plaza.new(), current => pump(current, lead_ms))
+  expect good.outcome == :finished and sloppy.outcome == :finished
+  expect good.ticks + 2 * ticks_per_second < sloppy.ticks
+}
+
+test "a rider who keeps still stalls in the first third" {
+  move = each(Move.crouch, Move.stand)
+  ended = ride(Plaza.new(), _ => move)
+  expect ended.outcome == :stalled and ended.skater.x() < plaza.finish / 3
+}
+
+test "pumping the wrong way round, mashing keys or hopping all the time doesn't get across" {
+  backward = ride(Plaza.new(), current => if pump(current) is :stand { :crouch } else { :stand })
+  mashing = ride(Plaza.new(), current => if current.ticks / 10 % 2 == 0 { :crouch } else { :stand })
+  hopping = ride(Plaza.new(), current => if current.skater.depth == 24 { :jump } else { :crouch })
+  for ended in [backward, mashing, hopping] { expect ended.outcome != :finished }
+}
+
+test "a rider who has rolled back can pump out of the hollow and finish" {
+  var has_rolled_back = false
+  ended = ride(Plaza.new(), current => {
+    if current.skater.speed() < -meter { has_rolled_back = true }
+    if has_rolled_back { pump(current) } else { :crouch }
+  })
+
+  expect has_rolled_back and ended.outcome == :finished
+}
+
+test "a jump that's aimed at the back of the first hump beats pumping alone" {
+  pumped = ride(Plaza.new(), current => pump(current))
+  var slope: skater.Slope? = none
+  jumped = ride(Plaza.new(), current => {
+    if slope is none { slope = current.last_landing.map(landed => landed.0.slope) }
+    x = current.skater.x()
+    if 2 * meter < x < 3 * meter {
+      :crouch
+    } else if 3 * meter <= x < 4 * meter {
+      :jump
+    } else {
+      pump(current)
+    }
+  })
+
+  expect slope == :downward and jumped.outcome == :finished and jumped.ticks < pumped.ticks
+}
+
+test "whatever is pressed, a lap that's then left alone comes to an end" (moves: List<(Move, u8)>) {
+  var current = Lap(Plaza.new())
+  for (move, wait) in moves {
+    current.make_move(move)
+    for _ in 0..wait % 64 { current.tick() }
+  }
+
+  for _ in 0..120 * ticks_per_second {
+    if current.outcome is not none { break }
+    current.tick()
+  }
+
+  expect current.outcome is not none
+}
