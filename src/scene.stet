@@ -1,41 +1,147 @@
-// The plaza, seen from the side.
-import extra/tui { Frame }
+// The plaza and the rider, seen from the side.
+import extra/tui { Frame, Style }
 import ./picture { Picture, Shade }
 import ./plaza { Plaza }
-import ./units { Length, centimeter }
+import ./skater { Skater }
+import ./units { centimeter }
 
 // Heights are stretched, so that the humps are easy to read.
 const column_width = 22 * centimeter
-const pixel_height = 14 * centimeter
+const pixel_height = 15 * centimeter
 
 // From the horizon upward.
-const sky: [Shade; 5] = [223, 188, 153, 117, 111]
+const sky: [Shade; 5] = [224, 189, 153, 153, 117]
+const leaves: [Shade; 2] = [108, 151]
+const trunk: Shade = 181
+const root: Shade = 94
 const pale_tile: Shade = 230
-const dark_tile: Shade = 240
+const gray_tile: Shade = 247
+const dark_tile: Shade = 238
+
+// From standing to a full crouch.
+const poses: [[Str; 8]; 3] = [
+  ["  HH ", "  ff ", " sss ", "f ssf", "  ss ", "  pp ", " p p ", " p p "],
+  ["     ", "  HH ", "  ff ", "fsssf", " sss ", " ppp ", " p p ", " p p "],
+  ["     ", "     ", "     ", "   HH", " ssff", "sss  ", "ppppf", " p p "],
+]
+
+const flag = [
+  "#o#o#", "o#o#o", "#o#o#", "#    ", "#    ", "#    ", "#    ", "#    ", "#    ", "#    ", "#    ",
+]
+
+table sprite_shade(letter: u8) -> Shade? {
+  'H'  => 220  // helmet
+  'f'  => 173  // face and hands
+  's'  => 160  // shirt
+  'p'  => 18   // pants
+  '#'  => 16
+  'o'  => 231
+  else => none
+}
+
+const board: Shade = 202
 
 // `left` is the plaza's column at the left edge, and `floor` is the pixel of the hollows' floor.
 data Camera { left: Int, floor: Int }
 
-// `focus` is kept a fifth of the way across, to leave room for what's coming.
-pub fn draw(edit frame: Frame, plaza: Plaza, focus: Length) {
-  camera = Camera { left: focus.floor_div(column_width) - frame.columns / 5, floor: frame.rows / 2 }
+pub fn draw(edit frame: Frame, place: Plaza, rider: Skater) {
+  // The rider stays a fifth of the way across, to leave room for what's coming. The camera only
+  // rises if their head would leave the picture.
+  rider_column = frame.columns / 5
+  lift = rider_height(place, rider) / pixel_height
+  camera = Camera {
+    left: rider.x().floor_div(column_width) - rider_column,
+    floor: min(max(frame.rows - 9, 4), 2 * frame.rows - 10 - lift),
+  }
 
-  var picture = Picture(frame.columns, frame.rows, (_, row) => sky[row * sky.size / frame.rows])
-  draw_tiles(edit picture, camera, plaza)
+  var picture = Picture(frame.columns, frame.rows, (column, row) => {
+    tree(place, camera.left + column, row - camera.floor.floor_div(2))
+      else sky[row * sky.size / frame.rows]
+  })
+
+  draw_ground(edit picture, camera, place)
+  draw_sprite(edit picture, plaza.finish / column_width - camera.left, camera.floor, flag)
+  draw_rider(edit picture, rider_column, camera.floor + lift, place, rider)
   picture.paint(edit frame)
+  draw_cues(edit frame, camera, place)
 }
 
-fn draw_tiles(edit picture: Picture, camera: Camera, plaza: Plaza) {
+fn rider_height(place: Plaza, rider: Skater) -> Int {
+  clearance = if rider.motion is :flying(flight) { flight.clearance } else { 0 }
+  place.ground_at(rider.x()).height + clearance + pixel_height / 2
+}
+
+// A tree stands behind each crest. `row` is counted from the hollows' floor.
+fn tree(place: Plaza, column: Int, row: Int) -> Shade? {
+  for i, hump in place.humps {
+    across = column - hump.crest / column_width
+    up = row - 10 - i % 2
+    if across * across + 11 * up * up < 110 {
+      return leaves[if up + across / 5 > 0 { 1 } else { 0 }]
+    }
+
+    if across.abs() <= 1 and up < 0 { return trunk }
+  }
+
+  none
+}
+
+fn draw_ground(edit picture: Picture, camera: Camera, place: Plaza) {
   for column in 0..picture.columns {
-    place = camera.left + column
-    eighths = 4 * camera.floor + 4 * plaza.ground_at(place * column_width).height / pixel_height
-    picture.fill_column(column, eighths, y => tile(place, eighths / 4 - y))
+    along = camera.left + column
+    eighths = 4 * camera.floor + 4 * place.ground_at(along * column_width).height / pixel_height
+    picture.fill_column(column, eighths, y => {
+      if eighths / 4 - y <= 1 { return dark_tile }
+      if is_root(place, along, y - camera.floor) { root } else { tile(along, y - camera.floor) }
+    })
   }
 }
 
-// The paving has a dark rim, and below that, bands that wave.
-fn tile(place: Int, depth: Int) -> Shade {
-  if depth <= 1 { return dark_tile }
-  wave = [0, 0, 0, 1, 1, 2, 2, 2, 1, 1][place.floor_mod(10)]
-  if (depth - 2 + wave) % 5 < 3 { pale_tile } else { dark_tile }
+// A root is seen end on, and is thicker under a higher hump.
+fn is_root(place: Plaza, column: Int, y: Int) -> Bool {
+  place.humps.any(hump => {
+    radius = hump.height * 2 / 5
+    across = (column - hump.crest / column_width) * pixel_height / 2
+    up = y * pixel_height
+    across * across + up * up <= radius * radius
+  })
+}
+
+// The paving is laid in bands that wave.
+fn tile(column: Int, y: Int) -> Shade {
+  wave = [0, 0, 0, 0, 1, 1, 2, 2, 3, 3, 3, 3, 2, 2, 1, 1][column.floor_mod(16)]
+  if (y + wave).floor_mod(4) < 2 { pale_tile } else { gray_tile }
+}
+
+fn draw_rider(edit picture: Picture, column: Int, y: Int, place: Plaza, rider: Skater) {
+  pose = poses[rider.depth * poses.size / (skater.stroke_ticks + 1)]
+  draw_sprite(edit picture, column - 2, y + 1, pose)
+
+  // The board lies along the ground, and is level in the air.
+  sine = if rider.motion is :rolling(roll) { place.ground_at(roll.x).tangent.up } else { 0 }
+  for offset in -3..=3 {
+    tilt = (offset * sine * 3 / 2 + units.one / 2).floor_div(units.one)
+    picture.set_pixel(column + offset, y + tilt, board)
+  }
+}
+
+fn draw_sprite(edit picture: Picture, left: Int, bottom: Int, rows: [Str]) {
+  for row, letters in rows {
+    for column, letter in letters.bytes {
+      if sprite_shade(letter) is some(shade) {
+        picture.set_pixel(left + column, bottom + rows.size - 1 - row, shade)
+      }
+    }
+  }
+}
+
+// The bottom row shows which key belongs where.
+fn draw_cues(edit frame: Frame, camera: Camera, place: Plaza) {
+  row = frame.rows - 1
+  style = Style { color: :numbered(231), background: :numbered(236), bold: true }
+  frame.put(0, row, " ".repeat(frame.columns), style)
+  for i, hump in place.humps {
+    frame.put(hump.from / column_width - camera.left, row, "↑", style)
+    frame.put(hump.crest / column_width - camera.left, row, "↓ {i + 1}", style)
+  }
 }

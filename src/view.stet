@@ -1,13 +1,100 @@
 // What the screen shows, and what each key does.
 import extra/term_ui as ui
+import extra/tui { Style }
 import ./app { App }
-import ./plaza
+import ./lap { Lap }
 import ./scene
+import ./skater { Landing, ticks_per_second }
+import ./wording { kmh, seconds }
+
+// The game moves by the same number of ticks in every frame. So a terminal that can't keep up slows
+// the game and its clock together, and doesn't skip ground that the player never saw.
+const ticks_per_frame = 2
+const frame_time = 1s * ticks_per_frame / ticks_per_second
+
+// How long a landing is reported for.
+const landing_ticks = 3 * ticks_per_second / 2
+
+const good = Style { color: :green, bold: true }
+const bad = Style { color: :red, bold: true }
 
 // This runs again after every key or timer, so the state may only change inside a handler.
 pub fn show(edit app: App) {
-  ui.label("Buckled Plaza")
-  ui.canvas((edit frame) => scene.draw(edit frame, app.plaza, plaza.start))
-  if ui.is_pressed(:char('q'), help: "quit") { ui.quit() }
+  handle_keys(edit app)
+  if app.phase is :riding and ui.every("frame", frame_time) {
+    for _ in 0..ticks_per_frame { app.tick() }
+  }
+
+  header(app)
+  ui.canvas((edit frame) => scene.draw(edit frame, app.lap.plaza, app.lap.skater))
+  status(app)
   ui.key_help()
+}
+
+// A terminal doesn't say when a key is released, so a stance is held until the other is asked for.
+fn handle_keys(edit app: App) {
+  match app.phase {
+    :ready => if ui.is_pressed(:enter, help: "roll in") { app.go() }
+    :riding => {
+      if ui.is_pressed(:up, help: "stand") or ui.is_pressed(:char('w')) { app.make_move(:stand) }
+      if ui.is_pressed(:down, help: "crouch") or ui.is_pressed(:char('s')) {
+        app.make_move(:crouch)
+      }
+
+      if ui.is_pressed(:char(' '), help: "jump") { app.make_move(:jump) }
+      if ui.is_pressed(:char('p'), help: "pause") { app.pause() }
+      if ui.is_pressed(:char('r'), help: "restart") { app.restart() }
+    }
+    :paused => {
+      if ui.is_pressed(:char('p'), help: "carry on") or ui.is_pressed(:enter) { app.go() }
+      if ui.is_pressed(:char('r'), help: "restart") { app.restart() }
+    }
+    :over => if ui.is_pressed(:enter, help: "ride again") or ui.is_pressed(:char('r')) {
+      app.restart()
+    }
+  }
+
+  if ui.is_pressed(:char('q'), help: "quit") { ui.quit() }
+}
+
+fn header(app: App) {
+  ui.row(gap: 3, () => {
+    ui.label("Buckled Plaza", style: Style { bold: true })
+    ui.spacer()
+    ui.label("{kmh(app.lap.skater.speed())} km/h".pad_start(9), style: Style { bold: true })
+    ui.label(seconds(app.lap.ticks).pad_start(7), style: Style { bold: true })
+  })
+}
+
+fn status(app: App) {
+  match app.phase {
+    :ready => ui.label("No pushing! Stand up (↑) in each hollow, and crouch (↓) over each crest.")
+    :riding => riding_status(app.lap)
+    :paused => ui.label("Paused.")
+    :over if app.lap.outcome == some(:finished) =>
+      ui.label("Across in {seconds(app.lap.ticks)}.", style: good)
+    :over => ui.label("Stalled.", style: bad)
+  }
+}
+
+fn riding_status(current: Lap) {
+  if current.last_landing is some((landing, tick)) and current.ticks - tick < landing_ticks {
+    ui.label(landing_report(landing), style: if landing.slope is :downward { good } else { bad })
+  } else if current.skater.speed() < 0 {
+    ui.label("Rolling back! Stand up through the hollow and crouch as you turn, or restart (r).")
+  } else if current.skater.stance is :crouched {
+    ui.label("Crouched. Stand up in the next hollow, or jump for the back of a hump.")
+  } else {
+    ui.label("Standing. Crouch over the next crest.")
+  }
+}
+
+fn landing_report(landing: Landing) -> Text {
+  place = match landing.slope {
+    :downward => "Landed down the slope"
+    :level => "Landed flat"
+    :rising => "Landed uphill"
+  }
+
+  "{place}, and kept {kmh(landing.speed_after)} of {kmh(landing.speed_before)} km/h."
 }

@@ -1,7 +1,75 @@
 // A Session runs the view with no terminal.
+import ./riders { pump }
 
-test "the screen shows the plaza and the keys" {
-  var app = App.new(), session = ui.Session.new((80, 24))
-  frame = session.render((edit provider) => with ui.View = edit provider { show(edit app) })
-  expect frame.text().contains("█") and frame.text().contains("quit")
+const up = "\x1b[A"
+const down = "\x1b[B"
+
+type Game { app: App, session: ui.Session, screen: Text = "" }
+
+fn Game.new(size: (Int, Int) = (80, 24)) -> Game {
+  var game = Game { app: App.new(), session: ui.Session.new(size) }
+  game.press("")
+  game
+}
+
+fn Game.press(edit self, keys: Str) {
+  @session.send_keys(keys)
+  edit state = @app
+  @screen =
+    @session.render((edit provider) => with ui.View = edit provider { show(edit state) }).text()
+}
+
+fn Game.wait(edit self, time: Duration) {
+  for _ in 0..time.ms() / frame_time.ms() {
+    @session.advance(frame_time)
+    @press("")
+  }
+}
+
+// Rolls in and pumps by the arrow keys until the lap is over.
+fn Game.ride(edit self) {
+  @press("\r")
+  while @app.phase is :riding {
+    @press(if pump(@app.lap) is :stand { up } else { down })
+    @wait(3 * frame_time)
+  }
+}
+
+test "the clock waits for Enter, keeps real time, and stops for a pause" {
+  var game = Game()
+  game.wait(1s)
+  expect game.screen.contains("0.00 s") and game.screen.contains("No pushing")
+  game.press("\r")
+  game.wait(1s)
+  expect game.screen.contains("1.00 s")
+  game.press("p")
+  game.wait(1s)
+  expect game.screen.contains("1.00 s") and game.screen.contains("Paused")
+  game.press("p")
+  game.wait(1s)
+  expect game.screen.contains("2.00 s")
+  game.press("r")
+  expect game.screen.contains("0.00 s") and game.app.phase == :ready
+}
+
+test "the arrows or w and s change the stance, and Space jumps" {
+  var game = Game()
+  game.press("\r" + each(up, "w"))
+  expect game.screen.contains("Standing")
+  game.press(each(down, "s"))
+  expect game.screen.contains("Crouched")
+  game.press(" ")
+  game.wait(1s)
+  expect game.screen.contains("Landed down the slope")
+}
+
+test "a lap can be finished from the keyboard" {
+  var game = Game()
+  game.ride()
+  expect game.screen.contains("Across in 2")
+}
+
+test "a screen of any size can be drawn" (columns: u8, rows: u8) {
+  var game = Game((Int(columns), Int(rows)))
+  game.press("\r ")
 }

@@ -1,0 +1,15 @@
+// Numbers, as the player reads them.
+import ./skater
+import ./units { Speed }
+
+// A tick is a hundredth of a second.
+pub fn seconds(ticks: Size) -> Text { "{ticks / 100}.{(ticks % 100).zero_pad(2)} s" }
+
+// In kilometers an hour, without the unit or the sign.
+pub fn kmh(speed: Speed) -> Text {
+  tenths = (speed.abs() * 36 + units.meter / 2) / units.meter
+  "{tenths / 10}.{tenths % 10}"
+}
+
+expect seconds(2205) == "22.05 s" and seconds(20 * skater.ticks_per_second) == "20.00 s"
+expect kmh(5 * units.meter) == "18.0" and kmh(-14_000) == "0.1"
