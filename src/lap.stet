@@ -1,6 +1,7 @@
 // One ride across the plaza, against the clock.
 import ./plaza { Plaza }
 import ./skater { Landing, Skater, ticks_per_second }
+import ./speed_trace { Trace }
 import ./units { centimeter }
 
 // A board that stays slower than this for so long has stalled. One that's only turning round on a
@@ -18,6 +19,7 @@ pub type Lap {
   pub readonly skater: Skater,
   pub readonly ticks: Size = 0,
   pub readonly outcome: Outcome? = none,
+  pub readonly speed_trace: Trace = Trace.new(),
   // With the tick at which it happened.
   pub readonly last_landing: (Landing, Size)? = none,
   crawling_ticks: Size = 0,
@@ -52,10 +54,12 @@ pub fn Lap.tick(edit self) {
   if @outcome is not none { return }
   @ticks += 1
   if @skater.step(@plaza) is some(landing) { @last_landing = (landing, @ticks) }
+  @speed_trace.record(@plaza, @skater)
   @crawling_ticks = if @skater.speed().abs() < crawl { @crawling_ticks + 1 } else { 0 }
   if @skater.x() >= plaza.finish {
     @outcome = :finished
   } else if @crawling_ticks >= stall_ticks {
     @outcome = :stalled
+    @speed_trace.record_stall()
   }
 }

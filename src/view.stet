@@ -2,10 +2,12 @@
 import extra/term_ui as ui
 import extra/tui { Style }
 import ./app { App }
+import ./chart
 import ./lap { Lap }
 import ./scene
 import ./skater { Landing, ticks_per_second }
-import ./wording { kmh, seconds }
+import ./speed_trace { gave_most, took_most }
+import ./wording { kmh, seconds, signed_kmh }
 
 // The game moves by the same number of ticks in every frame. So a terminal that can't keep up slows
 // the game and its clock together, and doesn't skip ground that the player never saw.
@@ -26,8 +28,14 @@ pub fn show(edit app: App) {
   }
 
   header(app)
-  ui.canvas((edit frame) => scene.draw(edit frame, app.lap.plaza, app.lap.skater))
-  status(app)
+  if app.phase is :over {
+    results(app)
+  } else {
+    ui.canvas((edit frame) => scene.draw(edit frame, app.lap.plaza, app.lap.skater))
+    status(app)
+    speed_chart(app.lap, :percent(22))
+  }
+
   ui.key_help()
 }
 
@@ -75,6 +83,42 @@ fn status(app: App) {
       ui.label("Across in {seconds(app.lap.ticks)}.", style: good)
     :over => ui.label("Stalled.", style: bad)
   }
+}
+
+fn results(app: App) {
+  gains = app.lap.speed_trace.gains()
+  ui.column(padding: (0, 1), () => {
+    status(app)
+    ui.label(
+      if gave_most(gains) is some(i) {
+        "▲ Hump {i + 1} gave the most: {signed_kmh(gains[i])} km/h."
+      } else {
+        "No hump gave any speed."
+      }
+    )
+
+    ui.label(
+      if took_most(gains) is some(i) {
+        "▼ Hump {i + 1} took the most: {signed_kmh(gains[i])} km/h."
+      } else {
+        "No hump took any speed."
+      }
+    )
+  })
+
+  top_speed = app.lap.speed_trace.speeds.max() else 0
+  ui.label(
+    "Speed across the plaza, at most {kmh(top_speed)} km/h, and each hump's gain:",
+    style: Style { dim: true },
+  )
+  speed_chart(app.lap, :fill)
+}
+
+fn speed_chart(current: Lap, height: ui.Length) {
+  ui.canvas(
+    height: height,
+    (edit frame) => chart.draw(edit frame, current.plaza, current.speed_trace),
+  )
 }
 
 fn riding_status(current: Lap) {

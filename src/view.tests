@@ -69,7 +69,23 @@ test "a lap can be finished from the keyboard" {
   expect game.screen.contains("Across in 2")
 }
 
+test "the results name the humps that gave and took the most, and mark them on the trace" {
+  var game = Game()
+  game.ride()
+  gains = game.app.lap.speed_trace.gains()
+  best = gave_most(gains) else panic("no hump gave")
+  worst = took_most(gains) else panic("no hump took")
+  expect game.screen.contains("Hump {best + 1} gave the most: +{kmh(gains[best])} km/h")
+  expect game.screen.contains("Hump {worst + 1} took the most: -{kmh(gains[worst])} km/h")
+  expect game.screen.contains("│{best + 1}▲") and game.screen.contains("│{worst + 1}▼")
+  expect game.screen.contains("│14")
+  expect game.screen.lines()[22].words().map(word => "{word}")
+    == gains.map(gain => "{signed_kmh(gain).trim()}")
+}
+
 test "a screen of any size can be drawn" (columns: u8, rows: u8) {
   var game = Game((Int(columns), Int(rows)))
   game.press("\r ")
+  for _ in 0..500 { game.app.tick() }
+  game.press("")
 }

@@ -11,5 +11,11 @@ pub fn kmh(speed: Speed) -> Text {
   "{tenths / 10}.{tenths % 10}"
 }
 
+pub fn signed_kmh(change: Speed) -> Text {
+  amount = kmh(change)
+  if amount == "0.0" { " 0.0" } else if change < 0 { "-{amount}" } else { "+{amount}" }
+}
+
+expect [units.meter, -units.meter, -1].map(change => signed_kmh(change)) == ["+3.6", "-3.6", " 0.0"]
 expect seconds(2205) == "22.05 s" and seconds(20 * skater.ticks_per_second) == "20.00 s"
 expect kmh(5 * units.meter) == "18.0" and kmh(-14_000) == "0.1"
