@@ -2,29 +2,29 @@ import ./riders { pump, ride }
 import ./units { meter }
 
 test "pumping in rhythm crosses the plaza, and better timing is faster" {
-  good = ride(Plaza.new(), current => pump(current))
+  good = ride(Plaza(1), current => pump(current))
   lead_ms = each(0, 270)
-  sloppy = ride(Plaza.new(), current => pump(current, lead_ms))
+  sloppy = ride(Plaza(1), current => pump(current, lead_ms))
   expect good.outcome == :finished and sloppy.outcome == :finished
   expect good.ticks + 2 * ticks_per_second < sloppy.ticks
 }
 
 test "a rider who keeps still stalls in the first third" {
   move = each(Move.crouch, Move.stand)
-  ended = ride(Plaza.new(), _ => move)
+  ended = ride(Plaza(1), _ => move)
   expect ended.outcome == :stalled and ended.skater.x() < plaza.finish / 3
 }
 
 test "pumping the wrong way round, mashing keys or hopping all the time doesn't get across" {
-  backward = ride(Plaza.new(), current => if pump(current) is :stand { :crouch } else { :stand })
-  mashing = ride(Plaza.new(), current => if current.ticks / 10 % 2 == 0 { :crouch } else { :stand })
-  hopping = ride(Plaza.new(), current => if current.skater.depth == 24 { :jump } else { :crouch })
+  backward = ride(Plaza(1), current => if pump(current) is :stand { :crouch } else { :stand })
+  mashing = ride(Plaza(1), current => if current.ticks / 10 % 2 == 0 { :crouch } else { :stand })
+  hopping = ride(Plaza(1), current => if current.skater.depth == 24 { :jump } else { :crouch })
   for ended in [backward, mashing, hopping] { expect ended.outcome != :finished }
 }
 
 test "a rider who has rolled back can pump out of the hollow and finish" {
   var has_rolled_back = false
-  ended = ride(Plaza.new(), current => {
+  ended = ride(Plaza(1), current => {
     if current.skater.speed() < -meter { has_rolled_back = true }
     if has_rolled_back { pump(current) } else { :crouch }
   })
@@ -33,9 +33,9 @@ test "a rider who has rolled back can pump out of the hollow and finish" {
 }
 
 test "a jump that's aimed at the back of the first hump beats pumping alone" {
-  pumped = ride(Plaza.new(), current => pump(current))
+  pumped = ride(Plaza(1), current => pump(current))
   var slope: skater.Slope? = none
-  jumped = ride(Plaza.new(), current => {
+  jumped = ride(Plaza(1), current => {
     if slope is none { slope = current.last_landing.map(landed => landed.0.slope) }
     x = current.skater.x()
     if 2 * meter < x < 3 * meter {
@@ -50,8 +50,11 @@ test "a jump that's aimed at the back of the first hump beats pumping alone" {
   expect slope == :downward and jumped.outcome == :finished and jumped.ticks < pumped.ticks
 }
 
-test "whatever is pressed, a lap that's then left alone comes to an end" (moves: List<(Move, u8)>) {
-  var current = Lap(Plaza.new())
+test "whatever is pressed, a lap that's then left alone comes to an end" (
+  stage: plaza.Stage,
+  moves: List<(Move, u8)>,
+) {
+  var current = Lap(Plaza(stage))
   for (move, wait) in moves {
     current.make_move(move)
     for _ in 0..wait % 64 { current.tick() }
@@ -63,4 +66,35 @@ test "whatever is pressed, a lap that's then left alone comes to an end" (moves:
   }
 
   expect current.outcome is not none
+}
+
+test "every stage can be crossed by pumping alone" {
+  expect ride(
+    Plaza(each(2, 3, 5, 8, 13, 21, 50, 200, plaza.last_stage)),
+    current => pump(current),
+  ).outcome == :finished
+}
+
+test "the first stage's rhythm still works at the next, and fails as the roots grow" {
+  var rhythm = List<Move>()
+  first = ride(Plaza(1), current => {
+    rhythm.push(pump(current))
+    pump(current)
+  })
+
+  (same, next, later, much_later) =
+    (replay(rhythm, 1), replay(rhythm, 2), replay(rhythm, 5), replay(rhythm, 15))
+  expect same == first
+  expect next.outcome == :finished and later.outcome == :finished
+  expect 0 < ticks_lost(next) < ticks_lost(later)
+  expect much_later.outcome == :stalled
+}
+
+// Compared with a rider who watches the ground.
+fn ticks_lost(ended: Lap) -> Int {
+  ended.ticks - ride(ended.plaza, current => pump(current)).ticks
+}
+
+fn replay(rhythm: [Move], stage: plaza.Stage) -> Lap {
+  ride(Plaza(stage), current => rhythm.get(current.ticks) else :crouch)
 }

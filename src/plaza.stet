@@ -9,41 +9,66 @@ pub const finish = 133 * meter
 // The ramp is a parabola, with this radius at its foot.
 const ramp_radius = 10 * meter
 
-// Where a root lifts the tiles and by how much, in centimeters.
-data Root { crest: Int, height: Int }
+// How far the roots have grown. The last stage would take most of a year of nonstop laps to reach.
+pub const last_stage = 1_000_000
+pub type Stage = Int where 1 <= it <= last_stage
+
+pub fn stage_after(stage: Stage) -> Stage { min(stage + 1, last_stage) }
+
+// The roots do half of all their growing in this many stages, and slow down from there on.
+const half_grown = 6
+
+// Where a root lifts the tiles at the first stage and by how much, in centimeters. As it grows, its
+// crest moves along by up to `creep`, and gets higher by up to `rise`.
+data Root { crest: Int, height: Int, creep: Int, rise: Int }
 
 const roots = [
-  Root { crest: 450, height: 55 },
-  Root { crest: 1350, height: 68 },
-  Root { crest: 2250, height: 68 },
-  Root { crest: 3150, height: 74 },
-  Root { crest: 4100, height: 85 },
-  Root { crest: 5100, height: 102 },
-  Root { crest: 6000, height: 34 },
-  Root { crest: 6900, height: 74 },
-  Root { crest: 7750, height: 74 },
-  Root { crest: 8800, height: 108 },
-  Root { crest: 9900, height: 97 },
-  Root { crest: 10850, height: 40 },
-  Root { crest: 11800, height: 85 },
-  Root { crest: 12800, height: 108 },
+  Root { crest: 450, height: 55, creep: 40, rise: 35 },
+  Root { crest: 1350, height: 68, creep: -120, rise: 45 },
+  Root { crest: 2250, height: 68, creep: 150, rise: 25 },
+  Root { crest: 3150, height: 74, creep: -130, rise: 55 },
+  Root { crest: 4100, height: 85, creep: 110, rise: 25 },
+  Root { crest: 5100, height: 102, creep: -160, rise: 45 },
+  Root { crest: 6000, height: 34, creep: 170, rise: 80 },
+  Root { crest: 6900, height: 74, creep: -70, rise: 25 },
+  Root { crest: 7750, height: 74, creep: 130, rise: 45 },
+  Root { crest: 8800, height: 108, creep: 170, rise: 45 },
+  Root { crest: 9900, height: 97, creep: -160, rise: 25 },
+  Root { crest: 10850, height: 40, creep: -30, rise: 85 },
+  Root { crest: 11800, height: 85, creep: 150, rise: 25 },
+  Root { crest: 12800, height: 108, creep: -90, rise: 40 },
 ]
 
 // A hump runs from the bottom of one hollow to the bottom of the next.
 pub data Hump { from: Length, crest: Length, to: Length, height: Length } where from < crest < to
 
-pub type Plaza { pub readonly humps: List<Hump> }
+pub type Plaza { pub readonly stage: Stage, pub readonly humps: List<Hump> }
 
-pub fn Plaza.new() -> Plaza {
-  crests = roots.map(root => root.crest * centimeter)
+// The ground depends on nothing but the stage.
+pub fn Plaza.new(stage: Stage) -> Plaza uses nothing {
+  claim result.stage == stage
+
+  crests = roots.map(root => root.crest * centimeter + grown(root.creep, stage))
   humps = List.filled_by(roots.size, i => Hump {
     from: if i == 0 { 0 } else { (crests[i - 1] + crests[i]) / 2 },
     crest: crests[i],
     to: if i == roots.size - 1 { finish } else { (crests[i] + crests[i + 1]) / 2 },
-    height: roots[i].height * centimeter,
+    height: roots[i].height * centimeter + grown(roots[i].rise, stage),
   })
 
-  Plaza { humps }
+  Plaza { stage, humps }
+}
+
+fn grown(full_centimeters: Int, stage: Stage) -> Length {
+  full_centimeters * centimeter * (stage - 1) / (stage - 1 + half_grown)
+}
+
+// Returns the index of the hump that has risen most since the stage before, and by how much.
+pub fn Plaza.most_lifted(self) -> (Size, Length)? {
+  before = Plaza(try Stage.of(@stage - 1))
+  lifts = List.filled_by(@humps.size, i => @humps[i].height - before.humps[i].height)
+  i = try lifts.find_max_by(lift => lift)
+  (i, lifts[i])
 }
 
 // The direction of the surface toward the finish, as a cosine and a sine.

@@ -8,7 +8,7 @@ fn rolling_at(x: Length, speed: Speed, stance: Stance) -> Skater {
 
 // Returns the energy after a stroke's time, which is spent half before `x` and half after it.
 fn energy_after_stroke(x: Length, from: Stance, to: Stance) -> Int {
-  place = Plaza.new()
+  place = Plaza(1)
   var skater = rolling_at(x - 60 * centimeter, 5 * meter, from)
   skater.take_stance(to)
   for _ in 0..stroke_ticks { _ = skater.step(place) }
@@ -16,14 +16,14 @@ fn energy_after_stroke(x: Length, from: Stance, to: Stance) -> Int {
 }
 
 test "standing up in a hollow gains speed, and crouching there loses it" {
-  hollow = Plaza.new().humps[each(1..14)].from
+  hollow = Plaza(1).humps[each(1..14)].from
   still = energy_after_stroke(hollow, :standing, :standing)
   expect energy_after_stroke(hollow, :crouched, :standing) > still * 108 / 100
   expect energy_after_stroke(hollow, :standing, :crouched) < still * 92 / 100
 }
 
 test "crouching over a crest gains speed, and standing up there loses it" {
-  crest = Plaza.new().humps[each(0..14)].crest
+  crest = Plaza(1).humps[each(0..14)].crest
   still = energy_after_stroke(crest, :standing, :standing)
   expect energy_after_stroke(crest, :standing, :crouched) > still * 104 / 100
   expect energy_after_stroke(crest, :crouched, :standing) < still * 96 / 100
@@ -41,7 +41,7 @@ test "rising by a hundredth of the hollow's radius adds a hundredth to the speed
 }
 
 test "the ramp gives the speed of a fall from its height, less a little friction" {
-  place = Plaza.new()
+  place = Plaza(1)
   var skater = Skater.new()
   while skater.x() < 0 { _ = skater.step(place) }
 
@@ -50,7 +50,7 @@ test "the ramp gives the speed of a fall from its height, less a little friction
 }
 
 test "a board that can't clear a hump rolls back" {
-  place = Plaza.new()
+  place = Plaza(1)
   var skater = rolling_at(0, 2 * meter, :standing)
   for _ in 0..300 {
     _ = skater.step(place)
@@ -70,7 +70,7 @@ fn Skater.fly(edit self, place: Plaza) -> Landing {
 }
 
 test "a jump on level ground lasts over half a second, and gains nothing" {
-  place = Plaza.new()
+  place = Plaza(1)
   var skater = rolling_at(plaza.finish, 5 * meter, :crouched)
   skater.jump(place)
   landing = skater.fly(place)
@@ -95,7 +95,7 @@ test "a landing keeps the part of the motion that runs along the surface" {
 }
 
 test "of all the jumps along the plaza, many gain, and each of those lands on a downward slope" {
-  place = Plaza.new()
+  place = Plaza(1)
   speed = each(3, 5, 7) * meter
   var gains = 0
   for x in 0..plaza.finish by 50 * centimeter {
@@ -115,7 +115,7 @@ test "of all the jumps along the plaza, many gain, and each of those lands on a 
 }
 
 fn is_thrown_by_first_crest(speed: Speed, stance: Stance) -> Bool {
-  place = Plaza.new()
+  place = Plaza(1)
   var skater = rolling_at(place.humps[0].crest - centimeter, speed, stance)
   _ = skater.step(place)
   skater.motion is :flying(_)

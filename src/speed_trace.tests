@@ -1,9 +1,9 @@
 import ./riders { pump, ride }
 
 test "a finished lap has a speed for every place and a gain for every hump" {
-  record = ride(Plaza.new(), current => pump(current)).speed_trace
+  record = ride(Plaza(1), current => pump(current)).speed_trace
   expect record.speeds.size == plaza.finish / sample_spacing + 1
-  expect record.gains().size == Plaza.new().humps.size
+  expect record.gains().size == Plaza(1).humps.size
 
   // The gains add up to the change from the first speed to the last.
   change = record.speeds[record.speeds.size - 1] - record.speeds[0]
@@ -11,7 +11,7 @@ test "a finished lap has a speed for every place and a gain for every hump" {
 }
 
 test "the one hump that's pumped the wrong way round is the one that took the most" {
-  place = Plaza.new()
+  place = Plaza(1)
   botched = each(3, 4, 5, 8, 9, 12)
   hump = place.humps[botched]
   ended = ride(place, current => {
@@ -27,7 +27,7 @@ test "the one hump that's pumped the wrong way round is the one that took the mo
 }
 
 test "without pumping no hump gives anything, and the one that stops the board takes the most" {
-  ended = ride(Plaza.new(), _ => :crouch)
+  ended = ride(Plaza(1), _ => :crouch)
   gains = ended.speed_trace.gains()
   furthest = (ended.speed_trace.speeds.size - 1) * sample_spacing
   expect gave_most(gains) is none

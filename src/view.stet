@@ -7,7 +7,7 @@ import ./lap { Lap }
 import ./scene
 import ./skater { Landing, ticks_per_second }
 import ./speed_trace { gave_most, took_most }
-import ./wording { kmh, seconds, signed_kmh }
+import ./wording { kmh, millimeters, seconds, signed_kmh }
 
 // The game moves by the same number of ticks in every frame. So a terminal that can't keep up slows
 // the game and its clock together, and doesn't skip ground that the player never saw.
@@ -57,8 +57,16 @@ fn handle_keys(edit app: App) {
       if ui.is_pressed(:char('p'), help: "carry on") or ui.is_pressed(:enter) { app.go() }
       if ui.is_pressed(:char('r'), help: "restart") { app.restart() }
     }
-    :over => if ui.is_pressed(:enter, help: "ride again") or ui.is_pressed(:char('r')) {
-      app.restart()
+    :over => {
+      has_finished = app.lap.outcome == some(:finished)
+      if ui.is_pressed(
+        :enter,
+        help: if has_finished { "let the roots grow" } else { "try again" },
+      ) {
+        app.next_lap()
+      }
+
+      if ui.is_pressed(:char('r'), help: "ride this stage again") { app.restart() }
     }
   }
 
@@ -68,6 +76,7 @@ fn handle_keys(edit app: App) {
 fn header(app: App) {
   ui.row(gap: 3, () => {
     ui.label("Buckled Plaza", style: Style { bold: true })
+    ui.label("Stage {app.lap.plaza.stage}")
     ui.spacer()
     ui.label("{kmh(app.lap.skater.speed())} km/h".pad_start(9), style: Style { bold: true })
     ui.label(seconds(app.lap.ticks).pad_start(7), style: Style { bold: true })
@@ -76,6 +85,8 @@ fn header(app: App) {
 
 fn status(app: App) {
   match app.phase {
+    :ready if app.lap.plaza.most_lifted() is some((i, lift)) =>
+      ui.label("The roots have grown. Hump {i + 1} has risen most, by {millimeters(lift)}.")
     :ready => ui.label("No pushing! Stand up (↑) in each hollow, and crouch (↓) over each crest.")
     :riding => riding_status(app.lap)
     :paused => ui.label("Paused.")

@@ -1,4 +1,5 @@
 // A Session runs the view with no terminal.
+import ./plaza
 import ./riders { pump }
 
 const up = "\x1b[A"
@@ -67,6 +68,27 @@ test "a lap can be finished from the keyboard" {
   var game = Game()
   game.ride()
   expect game.screen.contains("Across in 2")
+}
+
+test "after a finish, Enter lets the roots grow, and r keeps them as they were" {
+  var game = Game()
+  game.ride()
+  game.press("r")
+  expect game.app.lap == Lap(plaza.Plaza(1))
+  game.ride()
+  game.press("\r")
+  expect game.screen.contains("Stage 2")
+    and game.screen.contains("Hump 12 has risen most, by 121 mm")
+}
+
+test "the roots don't grow after a stall" {
+  var game = Game()
+  game.press("\r")
+  while game.app.phase is :riding { game.app.tick() }
+  game.press("")
+  expect game.screen.contains("Stalled") and game.screen.contains("No hump gave")
+  game.press("\r")
+  expect game.screen.contains("Stage 1") and game.app.phase == :ready
 }
 
 test "the results name the humps that gave and took the most, and mark them on the trace" {

@@ -1,9 +1,13 @@
 // Numbers, as the player reads them.
 import ./skater
-import ./units { Speed }
+import ./units { Length, Speed }
 
 // A tick is a hundredth of a second.
 pub fn seconds(ticks: Size) -> Text { "{ticks / 100}.{(ticks % 100).zero_pad(2)} s" }
+
+pub fn millimeters(length: Length) -> Text {
+  if length < 1000 { "under 1 mm" } else { "{length / 1000} mm" }
+}
 
 // In kilometers an hour, without the unit or the sign.
 pub fn kmh(speed: Speed) -> Text {
