@@ -7,6 +7,7 @@ import screen_io { ScreenIo }
 import terminal
 import extra/term_ui as ui
 import ./app { App }
+import ./records { Records }
 import ./view
 
 // Skate across a plaza that tree roots have buckled, without pushing.
@@ -32,7 +33,7 @@ fn run_on_screen(edit app: App) -> ui.Ending {
 
 fn main() -> u8 {
   _ = cli.read<Options>("plaza") catch e { return cli.report(e) }
-  var app = App.new()
+  var app = App(Records.new())
   ending = run_on_screen(edit app) catch e {
     return io.report(1, "plaza: can't use the terminal: {e}")
   }

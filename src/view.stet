@@ -4,6 +4,7 @@ import extra/tui { Style }
 import ./app { App }
 import ./chart
 import ./lap { Lap }
+import ./records { Verdict }
 import ./scene
 import ./skater { Landing, ticks_per_second }
 import ./speed_trace { gave_most, took_most }
@@ -28,7 +29,7 @@ pub fn show(edit app: App) {
   }
 
   header(app)
-  if app.phase is :over {
+  if app.phase is :finished(_) | :stalled {
     results(app)
   } else {
     ui.canvas((edit frame) => scene.draw(edit frame, app.lap.plaza, app.lap.skater))
@@ -42,7 +43,14 @@ pub fn show(edit app: App) {
 // A terminal doesn't say when a key is released, so a stance is held until the other is asked for.
 fn handle_keys(edit app: App) {
   match app.phase {
-    :ready => if ui.is_pressed(:enter, help: "roll in") { app.go() }
+    :ready => {
+      if ui.is_pressed(:enter, help: "roll in") { app.go() }
+      stage = app.lap.plaza.stage
+      if stage > 1 and ui.is_pressed(:left, help: "earlier stage") { app.choose_stage(stage - 1) }
+      if stage < app.records.newest_stage() and ui.is_pressed(:right, help: "later stage") {
+        app.choose_stage(stage + 1)
+      }
+    }
     :riding => {
       if ui.is_pressed(:up, help: "stand") or ui.is_pressed(:char('w')) { app.make_move(:stand) }
       if ui.is_pressed(:down, help: "crouch") or ui.is_pressed(:char('s')) {
@@ -57,16 +65,12 @@ fn handle_keys(edit app: App) {
       if ui.is_pressed(:char('p'), help: "carry on") or ui.is_pressed(:enter) { app.go() }
       if ui.is_pressed(:char('r'), help: "restart") { app.restart() }
     }
-    :over => {
-      has_finished = app.lap.outcome == some(:finished)
-      if ui.is_pressed(
-        :enter,
-        help: if has_finished { "let the roots grow" } else { "try again" },
-      ) {
-        app.next_lap()
-      }
-
+    :finished(_) => {
+      if ui.is_pressed(:enter, help: "let the roots grow") { app.next_lap() }
       if ui.is_pressed(:char('r'), help: "ride this stage again") { app.restart() }
+    }
+    :stalled => if ui.is_pressed(:enter, help: "try again") or ui.is_pressed(:char('r')) {
+      app.restart()
     }
   }
 
@@ -76,7 +80,15 @@ fn handle_keys(edit app: App) {
 fn header(app: App) {
   ui.row(gap: 3, () => {
     ui.label("Buckled Plaza", style: Style { bold: true })
-    ui.label("Stage {app.lap.plaza.stage}")
+    stage = app.lap.plaza.stage
+    ui.label("Stage {stage} of {app.records.newest_stage()}")
+    ui.label(
+      if app.records.best_ticks.get(stage) is some(best) {
+        "Best {seconds(best)}"
+      } else {
+        "No time yet"
+      }
+    )
     ui.spacer()
     ui.label("{kmh(app.lap.skater.speed())} km/h".pad_start(9), style: Style { bold: true })
     ui.label(seconds(app.lap.ticks).pad_start(7), style: Style { bold: true })
@@ -90,9 +102,18 @@ fn status(app: App) {
     :ready => ui.label("No pushing! Stand up (↑) in each hollow, and crouch (↓) over each crest.")
     :riding => riding_status(app.lap)
     :paused => ui.label("Paused.")
-    :over if app.lap.outcome == some(:finished) =>
-      ui.label("Across in {seconds(app.lap.ticks)}.", style: good)
-    :over => ui.label("Stalled.", style: bad)
+    :finished(verdict) =>
+      ui.label("Across in {seconds(app.lap.ticks)}. {verdict_text(verdict)}", style: good)
+    :stalled => ui.label("Stalled.", style: bad)
+  }
+}
+
+fn verdict_text(verdict: Verdict) -> Text {
+  match verdict {
+    :first => "That's the time to beat on this stage."
+    :ahead(margin) => "That's a new best for this stage, by {seconds(margin)}!"
+    :behind(0) => "That ties this stage's best."
+    :behind(margin) => "That's {seconds(margin)} behind this stage's best."
   }
 }
 

@@ -1,14 +1,17 @@
 // A Session runs the view with no terminal.
 import ./plaza
+import ./records
 import ./riders { pump }
 
 const up = "\x1b[A"
 const down = "\x1b[B"
+const right = "\x1b[C"
+const left = "\x1b[D"
 
 type Game { app: App, session: ui.Session, screen: Text = "" }
 
 fn Game.new(size: (Int, Int) = (80, 24)) -> Game {
-  var game = Game { app: App.new(), session: ui.Session.new(size) }
+  var game = Game { app: App(records.Records.new()), session: ui.Session.new(size) }
   game.press("")
   game
 }
@@ -28,10 +31,10 @@ fn Game.wait(edit self, time: Duration) {
 }
 
 // Rolls in and pumps by the arrow keys until the lap is over.
-fn Game.ride(edit self) {
+fn Game.ride(edit self, lead_ms: Int = 120) {
   @press("\r")
   while @app.phase is :riding {
-    @press(if pump(@app.lap) is :stand { up } else { down })
+    @press(if pump(@app.lap, lead_ms) is :stand { up } else { down })
     @wait(3 * frame_time)
   }
 }
@@ -79,6 +82,40 @@ test "after a finish, Enter lets the roots grow, and r keeps them as they were" 
   game.press("\r")
   expect game.screen.contains("Stage 2")
     and game.screen.contains("Hump 12 has risen most, by 121 mm")
+}
+
+test "a lap is compared with the best on its own stage" {
+  var game = Game()
+  game.ride(lead_ms: 60)
+  expect game.screen.contains("the time to beat")
+  game.press("r")
+  game.ride()
+  best = "Best {seconds(game.app.lap.ticks)}"
+  expect game.screen.contains("a new best") and game.screen.contains(best)
+
+  // The second stage happens to be faster, which says nothing about the first.
+  game.press("\r")
+  expect game.screen.contains("Stage 2 of 2") and game.screen.contains("No time yet")
+  game.ride()
+  expect game.screen.contains("the time to beat") and not game.screen.contains(best)
+  game.press("r" + left)
+  expect game.screen.contains("Stage 1 of 3") and game.screen.contains(best)
+  game.ride()
+  expect game.screen.contains("That ties")
+  game.press("r")
+  game.ride(lead_ms: 60)
+  expect game.screen.contains("behind this stage's best") and game.screen.contains(best)
+}
+
+test "only stages that have been reached can be chosen, and not during a lap" {
+  var game = Game()
+  game.ride()
+  game.press("r" + right + right + right)
+  expect game.app.lap.plaza.stage == 2
+  game.press(left + left + left)
+  expect game.app.lap.plaza.stage == 1
+  game.press("\r" + right)
+  expect game.app.lap.plaza.stage == 1 and game.app.phase == :riding
 }
 
 test "the roots don't grow after a stall" {

@@ -1,0 +1,52 @@
+// The best time on each stage. Times on different stages are never compared.
+import ./plaza { Stage }
+
+pub type Ticks = Int where 1 <= it <= 1 << 56
+
+pub type Records { pub readonly best_ticks: Map<Stage, Ticks> }
+
+pub fn Records.new() -> Records { Records { best_ticks: Map() } }
+
+// `ahead` and `behind` hold the difference from the best time before this one. A tie is behind
+// by 0.
+pub type Verdict = first | ahead(Size) | behind(Size)
+
+pub fn Records.add(edit self, stage: Stage, ticks: Ticks) -> Verdict {
+  // **Only the same stage.** A time is judged by that stage's best, and changes no other.
+  claim match (old @best_ticks).get(stage) {
+    none => result is :first and @best_ticks.get(stage) == ticks
+    some(best) => @best_ticks.get(stage) == min(best, ticks) and match result {
+      :first => false
+      :ahead(margin) => ticks < best and margin == best - ticks
+      :behind(margin) => margin == ticks - best
+    }
+  }
+
+  claim every other: Stage {
+    other == stage or @best_ticks.get(other) == (old @best_ticks).get(other)
+  }
+
+  // No best time is lost, or gets slower.
+  claim every kept, best in old @best_ticks { @best_ticks.get(kept) is some(now) and now <= best }
+
+  previous = @best_ticks.get(stage)
+  if previous is some(best) and best <= ticks { return :behind(ticks - best) }
+  @best_ticks[stage] = ticks
+  if previous is some(best) { :ahead(best - ticks) } else { :first }
+}
+
+// The roots have grown one stage past the latest that was finished.
+pub fn Records.newest_stage(self) -> Stage {
+  plaza.stage_after(@best_ticks.keys().max() else return 1)
+}
+
+test "a time is compared with its own stage's best, and a tie doesn't beat it" {
+  var records = Records.new()
+  expect records.newest_stage() == 1
+  expect records.add(2, 2000) == :first
+  expect records.add(1, 2500) == :first
+  expect records.add(1, 2400) == :ahead(100)
+  expect records.add(1, 2400) == :behind(0)
+  expect records.add(2, 2100) == :behind(100)
+  expect records.best_ticks == Map.of_pairs([(1, 2400), (2, 2000)]) and records.newest_stage() == 3
+}
