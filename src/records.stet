@@ -1,9 +1,12 @@
 // The best time on each stage. Times on different stages are never compared.
+import json { Json }
 import ./plaza { Stage }
 
 pub type Ticks = Int where 1 <= it <= 1 << 56
 
 pub type Records { pub readonly best_ticks: Map<Stage, Ticks> }
+
+pub Records is Json { is_saved = true }
 
 pub fn Records.new() -> Records { Records { best_ticks: Map() } }
 
@@ -33,6 +36,19 @@ pub fn Records.add(edit self, stage: Stage, ticks: Ticks) -> Verdict {
   if previous is some(best) and best <= ticks { return :behind(ticks - best) }
   @best_ticks[stage] = ticks
   if previous is some(best) { :ahead(best - ticks) } else { :first }
+}
+
+// Keeps the faster time on each stage.
+pub fn Records.merge(edit self, other: Records) {
+  claim every stage: Stage {
+    @best_ticks.get(stage) == faster((old @best_ticks).get(stage), other.best_ticks.get(stage))
+  }
+
+  for stage, ticks in other.best_ticks { _ = @add(stage, ticks) }
+}
+
+spec fn faster(a: Ticks?, b: Ticks?) -> Ticks? {
+  if a is some(first) and b is some(second) { min(first, second) } else { a else b }
 }
 
 // The roots have grown one stage past the latest that was finished.

@@ -40,6 +40,8 @@ pub fn show(edit app: App) {
   ui.key_help()
 }
 
+pub fn warn(message: Str) { ui.text(message, style: bad) }
+
 // A terminal doesn't say when a key is released, so a stance is held until the other is asked for.
 fn handle_keys(edit app: App) {
   match app.phase {

@@ -22,6 +22,8 @@ fn main() {
     output: :terminal,
     rows: 24,
     columns: 80,
+    // This keeps the game away from the tester's own records. No lap is finished, so none is saved.
+    settings: [exec.EnvVar { name: "XDG_STATE_HOME", value: "/nonexistent" }],
     input_permit: exec.any_input(),
   }
 

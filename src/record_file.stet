@@ -1,0 +1,36 @@
+// Keeps the best times between runs. They also say how far the roots have grown.
+import io
+import json
+import settings
+import ./records { Records }
+
+// Another copy of the game only holds the file for as long as one save takes.
+const wait_for_turn = 2s
+
+fn folder() -> Path {
+  settings.path("XDG_STATE_HOME/buckled-plaza")
+    else settings.path("HOME/.local/state/buckled-plaza")
+    else fail settings.invalid("HOME", "it isn't set")
+}
+
+pub fn path() -> Path { "{folder()}/records.json" }
+
+pub fn load() -> Records {
+  bytes = io.read(path()) catch io.Error { reason: :missing, .. } { return Records.new() }
+  json.decode_saved<Records>(bytes)
+}
+
+// Adds these times to those in the file, which another copy of the game may have changed.
+pub fn save(ours: Records) {
+  io.make_private_folders(folder())
+  io.update(path(), wait: wait_for_turn, contents => {
+    var all = if contents is some(bytes) {
+      json.decode_saved<Records>(bytes)
+    } else {
+      Records.new()
+    }
+
+    all.merge(ours)
+    json.encode(all).into_bytes()
+  })
+}
