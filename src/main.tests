@@ -1,6 +1,7 @@
 // These tests run the real main on a fake terminal. Time is simulated, so waiting takes no time.
 import sockets { FakeSignals }
 import system { FakeDisk, FakeEnv, FakeLog, FakeStdin, FakeStdout }
+import tasks
 import unix { FakeTerminal }
 import ./plaza { Plaza }
 import ./riders { pump, ride }
@@ -39,14 +40,14 @@ test "it says so if there's no terminal" {
   expect main() == 1 and Log.lines.any(line => line.contains("can't use the terminal"))
 }
 
-// Rolls in after a second, and then presses each key when a good rider would. The lap is over
+// Rolls in on the first stage, and then presses each key when a good rider would. The lap is over
 // within 30 seconds.
-fn type_a_lap() {
-  Stdin.after(1s, "\r")
+fn type_a_lap(start: Duration = 1s, lead_ms: Int = 120) {
+  Stdin.after(start, "\r")
   _ = ride(Plaza(1), current => {
-    move = pump(current)
+    move = pump(current, lead_ms)
     if (move is :stand) != (current.skater.stance is :standing) {
-      Stdin.after(1s + 10ms * current.ticks, if move is :stand { "w" } else { "s" })
+      Stdin.after(start + 10ms * current.ticks, if move is :stand { "w" } else { "s" })
     }
 
     move
@@ -60,6 +61,21 @@ test "a best time is saved, and the next run begins on the grown plaza" {
   _ = main()
   expect record_file.load().best_ticks.get(1) is some(ticks) and 2200 < ticks < 2300
   expect App(record_file.load()).lap.plaza.stage == 2
+}
+
+test "each best time is saved as soon as it's set" {
+  run_as_written()
+  type_a_lap(1s, lead_ms: 30)
+  Stdin.after(31s, "r")
+  type_a_lap(32s)
+  Stdin.after(63s, "q")
+  (code, first, second) = tasks.all(() => main(), () => saved_after(30s), () => saved_after(62s))
+  expect code == 0 and second < first
+}
+
+fn saved_after(time: Duration) -> Int {
+  _ = tasks.sleep(time)
+  record_file.load().best_ticks.get(1) else panic("it isn't saved")
 }
 
 test "a time that can't be saved is reported on the screen, and again at the end" {

@@ -127,6 +127,11 @@ pub fn Skater.step(edit self, place: Plaza) -> Landing? {
       <= energy_over(place.ground_at((old self).x()), old @motion)
   }
 
+  // Every flight ends by the rule of `Flight.landing`.
+  claim if old @motion is :flying(flight) and @motion is :rolling(roll) {
+    roll.x == flight.x and roll.speed == flight.landing(place.ground_at(flight.x)).speed_after
+  }
+
   // **A jump pays off only on a downward slope.** Anywhere else, the board stops or has no more
   // energy than it had before the jump.
   claim if old @motion is :flying(flight) {
