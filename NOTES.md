@@ -20,3 +20,26 @@
 6. **My time is compared only with times on the same stage,** and a best time is never lost or
    replaced by a slower one.
 7. **The trace names the humps that really gave and took the most.**
+
+## Other rules
+- A lap begins at rest and crouched, on a ramp 1.35 m high. That slope is the only speed given.
+- Standing up or crouching takes 0.24 s, and gains most when it's centered on the hollow or crest.
+- The wheels and the air take a little speed all the time.
+- A jump is as strong as the crouch was deep, and leaves the rider standing. Space does nothing when
+  standing or in the air. The stance can be changed in the air, which gains and loses nothing.
+- A fast board is thrown off a sharp crest, and lands as a jump does. A crouch holds it down longer.
+- A slope gentler than 1 in 20 counts as level. Downward means in the direction that the board rolls.
+- A board that can't clear a hump rolls back, and can be pumped out of the hollow. After 1.5 s at
+  under 0.15 m/s it has stalled, which sets no time and doesn't grow the roots.
+- Finishing an earlier stage again leads to the stage after it, and grows nothing new.
+- Roots raise their humps and shift their crests, quickly at first and ever more slowly. They stop
+  at stage 1,000,000.
+- The clock counts hundredths of a second of the game, so a slow terminal slows both together. A tie
+  doesn't beat a best time.
+- A hump's gain is the change in speed from the hollow before it to the hollow after it, each when
+  first reached. A board in the air there is credited with its height, so a bad landing counts
+  against the hump that it's on. The hump that stalls a lap takes all the speed it was entered with.
+- A gain that's too wide for its hump on the screen is left out of the trace's bottom row.
+- If the records can't be read, the game doesn't start, and leaves the file alone. If they can't be
+  saved, it says so, tries again after each finish and at the end, and exits with 1 if that fails.
+- Another running copy's times are kept in the file, but aren't shown until the next start.
