@@ -30,8 +30,9 @@ Delete that file to take the roots back to the first stage.
 - After a jump that lands anywhere else, the board stops, or is no faster than your speed at takeoff
   would have made it at that height.
 - The ground doesn't change as a lap is ridden.
-- Only a finish sets a time. It's compared with the best on the stage that was ridden, and changes no
-  other stage's. Adding or merging times never loses a best time or makes one slower.
+- A lap sets a time only by finishing. That's compared with the best on the stage that was ridden,
+  and changes no other stage's.
+- Adding or merging times never loses a best time or makes one slower.
 - Of the gains in the trace, the ones picked as giving and taking the most are the largest and the
   smallest.
 

@@ -285,13 +285,7 @@ fn slowed(speed: Speed, friction: Size) -> Speed {
   if speed < 0 { min(speed + loss, 0) } else { max(speed - loss, 0) }
 }
 
-proof fn rounding_shrinks(n: Int) {
-  claim (n / one) * (n / one) * one * one <= n * n
-
-  spec whole = n / one * one
-  prove 0 <= whole <= n or n <= whole <= 0
-  prove whole * whole <= n * n
-}
+proof fn rounding_shrinks(n: Int) { claim (n / one) * (n / one) * one * one <= n * n }
 
 proof fn splitting_adds_nothing(speed: Int, cosine: Int, sine: Int) {
   require cosine * cosine + sine * sine <= one * one
@@ -301,7 +295,6 @@ proof fn splitting_adds_nothing(speed: Int, cosine: Int, sine: Int) {
 
   rounding_shrinks(speed * cosine)
   rounding_shrinks(speed * sine)
-  mul_monotonic(cosine * cosine + sine * sine, one * one, speed * speed)
 }
 
 // This is the Cauchy-Schwarz inequality, with rounding.
@@ -312,7 +305,8 @@ proof fn projecting_adds_nothing(x: Int, y: Int, cosine: Int, sine: Int) {
   spec along = x * cosine + y * sine
   spec normal = y * cosine - x * sine
   rounding_shrinks(along)
+
+  // The motion splits into a part along the surface and a part into it, which is dropped.
   prove along * along + normal * normal == (cosine * cosine + sine * sine) * (x * x + y * y)
   prove normal * normal >= 0
-  mul_monotonic(cosine * cosine + sine * sine, one * one, x * x + y * y)
 }
