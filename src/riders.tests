@@ -1,6 +1,7 @@
 // Players for the tests.
 import ./lap { Lap, Move }
 import ./plaza { Plaza }
+import ./units { meter }
 
 // Stands up through each hollow and crouches over each crest, starting `lead_ms` before it. A
 // stroke is centered when that's 120.
@@ -8,6 +9,24 @@ pub fn pump(current: Lap, lead_ms: Int = 120) -> Move {
   speed = current.skater.speed()
   ahead = current.plaza.ground_at(current.skater.x() + speed * lead_ms / 1000)
   if ahead.tangent.up * speed > 0 { :stand } else { :crouch }
+}
+
+// Pumps, but jumps `lead_ms` before each crest, after crouching for `crouch_ms`. A full crouch
+// takes
+// 240.
+pub fn jump_at_crests(current: Lap, lead_ms: Int, crouch_ms: Int = 240) -> Move {
+  (x, speed) = (current.skater.x(), current.skater.speed())
+  if current.skater.motion is :flying(_) or speed <= 0 { return pump(current) }
+  hump = current.plaza.humps.first_where(each => x < each.crest) else return pump(current)
+  ms_to_crest = (hump.crest - x) * 1000 / speed
+  if ms_to_crest <= lead_ms { return :jump }
+  if ms_to_crest <= lead_ms + crouch_ms { :crouch } else { pump(current) }
+}
+
+// Keeps still until the board rolls back, jumps once on the way down, and then pumps.
+pub fn recover(current: Lap) -> Move {
+  if current.last_landing is not none { return pump(current) }
+  if current.skater.speed() < -meter { :jump } else { :crouch }
 }
 
 // Rides until the lap is over, or for two minutes.
