@@ -5,8 +5,11 @@
   surface, and also that jumps pay off only on a downward slope. By the first rule alone, hopping
   onto each crest gains height for nothing, and in a trial it was the fastest way across. So on
   level or rising ground the legs give way after the landing: the board keeps the motion along the
-  surface, but no more speed than it would have had by rolling there. If rolling would
-  never have got that high, the board stops dead.
+  surface, but no more speed than it would have had by rolling there without friction.
+- **What if rolling would never have got that high?** The rider is put back at rest where they
+  jumped, and is told so. The board used to stop dead where it landed. That kept as much as 39 cm of
+  free height, and on grown stages it got riders over humps that they were too slow for. Saved times
+  were kept through this change, since it only touches laps in which the board had stopped dead.
 - **How can a time be beaten, if the roots grow after every lap?** Any stage that has been reached
   can be ridden again, exactly as it was.
 
@@ -29,6 +32,8 @@
   standing or in the air. The stance can be changed in the air, which gains and loses nothing.
 - A fast board is thrown off a sharp crest, and lands as a jump does. A crouch holds it down longer.
 - A slope gentler than 1 in 20 counts as level. Downward means in the direction that the board rolls.
+  The level top of a hump reaches up to 1.5 cm below its crest, so a hop to the far edge of it can
+  cross with that much less than rolling would need.
 - A board that can't clear a hump rolls back, and can be pumped out of the hollow. After 1.5 s at
   under 0.15 m/s it has stalled, which sets no time and doesn't grow the roots.
 - Finishing an earlier stage again leads to the stage after it, and grows nothing new.

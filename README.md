@@ -27,8 +27,8 @@ Delete that file to take the roots back to the first stage.
 ## What's proved
 - Unless your legs move against the ground, speed is only ever gained by losing height.
 - A landing keeps no more than the motion along the surface, and all of that on a downward slope.
-- After a jump that lands anywhere else, the board stops, or is no faster than your speed at takeoff
-  would have made it at that height.
+- After a jump that lands anywhere else, the board has no more speed and height together than it
+  had before the jump.
 - The ground doesn't change as a lap is ridden.
 - A lap sets a time only by finishing. That's compared with the best on the stage that was ridden,
   and changes no other stage's.

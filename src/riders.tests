@@ -29,6 +29,13 @@ pub fn recover(current: Lap) -> Move {
   if current.skater.speed() < -meter { :jump } else { :crouch }
 }
 
+// Keeps still, but hops when it's about to run out of speed on the way up a hump.
+pub fn hop_when_slow(current: Lap) -> Move {
+  is_climbing = current.plaza.ground_at(current.skater.x()).tangent.up > 0
+  is_slow = meter < current.skater.speed() < 3 * meter / 2
+  if is_climbing and is_slow and current.last_landing is none { :jump } else { :crouch }
+}
+
 // Rides until the lap is over, or for two minutes.
 pub fn ride(place: Plaza, choose: fn(Lap) -> Move) -> Lap {
   var current = Lap(place)

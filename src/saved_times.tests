@@ -2,7 +2,7 @@
 // them unfair to compare with, so it has to set the saved records aside too.
 import ./lap { Lap, Move }
 import ./plaza { Plaza, Stage }
-import ./riders { jump_at_crests, pump, recover, ride }
+import ./riders { hop_when_slow, jump_at_crests, pump, recover, ride }
 import ./units { centimeter, meter }
 
 test "a stage rides exactly as it did when its times were saved" {
@@ -10,12 +10,13 @@ test "a stage rides exactly as it did when its times were saved" {
     == [2236, 2161, 2133]
 }
 
-type Style = pumping | jumping(lead_ms: Int, crouch_ms: Int) | recovering | keeping_still
+type Style = pumping | jumping(lead_ms: Int, crouch_ms: Int) | hopping | recovering | keeping_still
 
 fn Style.move(self, current: Lap) -> Move {
   match self {
     :pumping => pump(current)
     :jumping(lead_ms, crouch_ms) => jump_at_crests(current, lead_ms, crouch_ms)
+    :hopping => hop_when_slow(current)
     :recovering => recover(current)
     :keeping_still => :crouch
   }
@@ -31,6 +32,7 @@ const pinned_laps = [
   Pinned { stage: 10, style: :jumping(0, 240), ticks: 2083, path: 870780874 },
   Pinned { stage: 10, style: :jumping(400, 100), ticks: 2365, path: 120853951 },
   Pinned { stage: plaza.last_stage, style: :pumping, ticks: 2285, path: 886549066 },
+  Pinned { stage: 2, style: :hopping, ticks: 8423, path: 672275831 },
   Pinned { stage: 1, style: :recovering, ticks: 8971, path: 641126548 },
   Pinned { stage: 1, style: :keeping_still, ticks: 8906, path: 385583131 },
 ]
@@ -63,11 +65,13 @@ type Event =
   | downward_landing
   | level_landing
   | rising_landing
+  | put_back
   | stall
 
 fn event_between(before: Lap, move: Move, after: Lap) -> Event? {
   if after.outcome == :stalled { return :stall }
   if after.last_landing is some((landing, tick)) and tick == after.ticks {
+    if landing.is_put_back { return :put_back }
     return match landing.slope {
       :downward => :downward_landing
       :level => :level_landing

@@ -34,7 +34,7 @@ pub data Flight {
   clearance: Size,  // above the ground
   across: Speed,
   up: Speed,
-  takeoff_energy: Int,  // without the jump's spring
+  takeoff: Roll,  // without the jump's spring
 }
 
 pub type Motion = rolling(Roll) | flying(Flight)
@@ -42,7 +42,14 @@ pub type Motion = rolling(Roll) | flying(Flight)
 // As the board meets it, so rolling back turns a rising slope into a downward one.
 pub type Slope = downward | level | rising
 
-pub data Landing { slope: Slope, speed_before: Speed, speed_after: Speed }
+// A board that lands higher than it could have rolled, and not on a downward slope, is put back at
+// rest where it took off.
+pub data Landing {
+  slope: Slope,
+  speed_before: Speed,
+  speed_after: Speed,
+  is_put_back: Bool = false,
+}
 
 // `stance` is what the player asked for, and `depth` follows it.
 pub type Skater {
@@ -107,9 +114,7 @@ pub fn Skater.take_stance(edit self, stance: Stance) {
 pub fn Skater.jump(edit self, place: Plaza) {
   claim if old @motion is :flying(_) or old @depth == 0 { self == old self }
   claim if old @motion is :rolling(roll) and old @depth > 0 {
-    @depth == 0
-      and @motion is :flying(flight)
-      and flight.takeoff_energy == energy_over(place.ground_at(roll.x), :rolling(roll))
+    @depth == 0 and @motion is :flying(flight) and flight.takeoff == roll
   }
 
   :rolling(roll) = @motion else return
@@ -127,19 +132,24 @@ pub fn Skater.step(edit self, place: Plaza) -> Landing? {
       <= energy_over(place.ground_at((old self).x()), old @motion)
   }
 
-  // Every flight ends by the rule of `Flight.landing`.
+  // Every flight ends by the rule of `Flight.landing`, and the player is told of just that.
   claim if old @motion is :flying(flight) and @motion is :rolling(roll) {
-    roll.x == flight.x and roll.speed == flight.landing(place.ground_at(flight.x)).speed_after
+    result is some(landing)
+      and landing == flight.landing(place.ground_at(flight.x), flight.takeoff.energy(place))
+      and roll.speed == landing.speed_after
+      and roll.x == if landing.is_put_back { flight.takeoff.x } else { flight.x }
+  } else {
+    result is none
   }
 
-  // **A jump pays off only on a downward slope.** Anywhere else, the board stops or has no more
-  // energy than it had before the jump.
+  // **A jump pays off only on a downward slope.** Anywhere else, the board has no more energy than
+  // it had before the jump, whether as speed or as height.
   claim if old @motion is :flying(flight) {
     match @motion {
-      :flying(later) => later.takeoff_energy == flight.takeoff_energy
-      :rolling(roll) => is_downhill(place.ground_at(roll.x).tangent, roll.speed)
-        or roll.speed == 0
-        or energy_over(place.ground_at(roll.x), @motion) <= flight.takeoff_energy
+      :flying(later) => later.takeoff == flight.takeoff
+      :rolling(roll) => lands_downhill(flight, place.ground_at(flight.x).tangent)
+        or energy_over(place.ground_at(roll.x), @motion)
+          <= energy_over(place.ground_at(flight.takeoff.x), :rolling(flight.takeoff))
     }
   }
 
@@ -157,8 +167,9 @@ pub fn Skater.step(edit self, place: Plaza) -> Landing? {
     }
     :flying(flight) => {
       next = flight.flown(place) else {
-        landing = flight.landing(place.ground_at(flight.x))
-        @motion = :rolling(Roll { x: flight.x, speed: landing.speed_after })
+        landing = flight.landing(place.ground_at(flight.x), flight.takeoff.energy(place))
+        x = if landing.is_put_back { flight.takeoff.x } else { flight.x }
+        @motion = :rolling(Roll { x, speed: landing.speed_after })
         return landing
       }
 
@@ -169,8 +180,13 @@ pub fn Skater.step(edit self, place: Plaza) -> Landing? {
   none
 }
 
-spec fn is_downhill(tangent: Tangent, speed: Speed) -> Bool {
-  speed > 0 and 20 * tangent.up <= -one or speed < 0 and 20 * tangent.up >= one
+spec fn speed_along(flight: Flight, tangent: Tangent) -> Int {
+  (flight.across * tangent.across + flight.up * tangent.up) / one
+}
+
+// The ground falls by at least 1 in 20, in the direction that the board will roll.
+spec fn lands_downhill(flight: Flight, tangent: Tangent) -> Bool {
+  if speed_along(flight, tangent) >= 0 { 20 * tangent.up <= -one } else { 20 * tangent.up >= one }
 }
 
 // On a curve, a body that moves toward the center speeds up, as a spinning dancer does by pulling
@@ -182,6 +198,10 @@ fn pumped(speed: Speed, bend: Int, rise: Length) -> Speed {
   claim if speed > 0 and (bend > 0 and rise < 0 or bend < 0 and rise > 0) { result <= speed }
 
   speed + speed * (bend * rise / meter) / one
+}
+
+fn Roll.energy(self, place: Plaza) -> Int {
+  @speed * @speed + 2 * gravity * place.ground_at(@x).height
 }
 
 fn Roll.advanced(self, place: Plaza, depth: Depth) -> Motion {
@@ -227,7 +247,7 @@ fn Roll.launched(self, ground: Ground) -> Flight {
     clearance: 0,
     across: @speed * tangent.across / one,
     up: @speed * tangent.up / one,
-    takeoff_energy: @speed * @speed + 2 * gravity * ground.height,
+    takeoff: self,
   }
 }
 
@@ -247,14 +267,23 @@ fn Flight.flown(self, place: Plaza) -> Flight? {
   Flight { ..self, x, clearance, across, up: @up - fall }
 }
 
-fn Flight.landing(self, ground: Ground) -> Landing {
+fn Flight.landing(self, ground: Ground, takeoff_energy: Int) -> Landing {
   // **A landing keeps just the motion along the surface.** It keeps all of that on a downward
   // slope, and anywhere else unless it would leave more energy than there was before the jump.
-  spec along = (@across * ground.tangent.across + @up * ground.tangent.up) / one
+  spec along = speed_along(self, ground.tangent)
+  spec is_downhill = lands_downhill(self, ground.tangent)
+  spec potential = 2 * gravity * ground.height
   claim 0 <= result.speed_after <= along or along <= result.speed_after <= 0
-  claim if is_downhill(ground.tangent, along)
-      or along * along + 2 * gravity * ground.height <= @takeoff_energy {
+  claim if is_downhill or along * along + potential <= takeoff_energy {
     result.speed_after == along
+  }
+
+  claim (result.slope is :downward) == is_downhill
+  claim result.is_put_back == (not is_downhill and potential > takeoff_energy)
+  claim if result.is_put_back {
+    result.speed_after == 0
+  } else {
+    is_downhill or result.speed_after * result.speed_after + potential <= takeoff_energy
   }
 
   // No landing makes the board faster than it was in the air.
@@ -263,13 +292,18 @@ fn Flight.landing(self, ground: Ground) -> Landing {
   kept = (@across * ground.tangent.across + @up * ground.tangent.up) / one
   proof projecting_adds_nothing(@across, @up, ground.tangent.across, ground.tangent.up)
   slope = slope_met(ground.tangent, kept)
-  if slope is :downward {
-    return Landing { slope, speed_before: @speed(), speed_after: kept }
+  speed_before = @speed()
+  if slope is :downward { return Landing { slope, speed_before, speed_after: kept } }
+
+  // Stopping dead up there would keep the height, which could be enough to get over the hump.
+  spare = takeoff_energy - 2 * gravity * ground.height
+  if spare < 0 {
+    return Landing { slope, speed_before, speed_after: 0, is_put_back: true }
   }
 
   // The legs give way. Otherwise a hop onto each crest would climb it for nothing.
-  rolling_speed = max(@takeoff_energy - 2 * gravity * ground.height, 0).isqrt()
-  Landing { slope, speed_before: @speed(), speed_after: kept.clamp(-rolling_speed, rolling_speed) }
+  rolling_speed = spare.isqrt()
+  Landing { slope, speed_before, speed_after: kept.clamp(-rolling_speed, rolling_speed) }
 }
 
 fn slope_met(tangent: Tangent, speed: Speed) -> Slope {

@@ -87,10 +87,10 @@ test "a landing keeps the part of the motion that runs along the surface" {
       clearance: 0,
       across: across * meter,
       up: up * meter,
-      takeoff_energy: 0,
+      takeoff: Roll { x: 0, speed: 0 },
     }
 
-    expect flight.landing(ground).speed_after == kept * meter
+    expect flight.landing(ground, takeoff_energy: 0).speed_after == kept * meter
   }
 }
 
@@ -104,14 +104,58 @@ test "of all the jumps along the plaza, many gain, and each of those lands on a 
     skater.jump(place)
     landing = skater.fly(place)
 
-    // A slow hop can end higher up a hump than rolling would have, but then the board stops dead.
-    if skater.energy(place) > before and skater.speed() != 0 {
+    if skater.energy(place) > before {
       gains += 1
       expect landing.slope == :downward
     }
   }
 
   expect gains >= 10
+}
+
+// Whether the board gets to the far side of `crest`, if the rider keeps still from now on.
+fn Skater.coasts_past(edit self, place: Plaza, crest: Length, direction: Int) -> Bool {
+  for _ in 0..3 * ticks_per_second {
+    if (@x() - crest) * direction > 0 { return true }
+    if @speed() * direction < 0 { return false }
+    _ = @step(place)
+  }
+
+  false
+}
+
+// Just past a crest, the ground that counts as level is up to this much lower than the crest.
+const level_crown = 15 * centimeter / 10
+
+test "a hop never gets a slow rider over a hump, either way, unless it lands on a downward slope" {
+  place = Plaza(each(1, 10, plaza.last_stage))
+  direction = each(1, -1)
+  var tried = 0
+  for hump in place.humps {
+    for distance in 0..3 * meter by 10 * centimeter {
+      for speed in 0..5 * meter by 25 * centimeter {
+        var skater = rolling_at(hump.crest - direction * distance, direction * speed, :crouched)
+        if skater.energy(place) >= 2 * gravity * (hump.height - level_crown) { continue }
+        skater.jump(place)
+        if skater.fly(place).slope is :downward { continue }
+        expect not skater.coasts_past(place, hump.crest, direction)
+        tried += 1
+      }
+    }
+  }
+
+  expect tried > 500
+}
+
+test "a hop that ends higher than its speed could have climbed goes back to where it began" {
+  // The first used to end 14 cm too high, and the second to roll on over the crest.
+  (stage, x, speed) =
+    each((1, 12_530 * centimeter, 150 * centimeter), (10, 2916 * centimeter, 275 * centimeter))
+  place = Plaza(stage)
+  var skater = rolling_at(x, speed, :crouched)
+  skater.jump(place)
+  expect skater.fly(place).is_put_back
+  expect skater.motion == :rolling(Roll { x, speed: 0 })
 }
 
 fn is_thrown_by_first_crest(speed: Speed, stance: Stance) -> Bool {

@@ -1,7 +1,7 @@
 // A Session runs the view with no terminal.
 import ./plaza
 import ./records
-import ./riders { pump }
+import ./riders { hop_when_slow, pump }
 
 const up = "\x1b[A"
 const down = "\x1b[B"
@@ -65,6 +65,17 @@ test "the arrows or w and s change the stance, and Space jumps" {
   game.press(" ")
   game.wait(1s)
   expect game.screen.contains("Landed down the slope")
+}
+
+test "a rider who's put back after a hop is told why" {
+  var game = Game()
+  game.ride()
+  game.press("\r")
+  game.press("\r")
+  while hop_when_slow(game.app.lap) is not :jump { game.app.tick() }
+  game.press(" ")
+  game.wait(1s)
+  expect game.screen.contains("You're back where you jumped")
 }
 
 test "a lap can be finished from the keyboard" {
