@@ -43,23 +43,41 @@ const roots = [
 pub data Hump { from: Length, crest: Length, to: Length, height: Length } where from < crest < to
 
 pub type Plaza { pub readonly stage: Stage, pub readonly humps: List<Hump> }
+  // **A stage is the same each time.**
+  claim @humps == humps_at(@stage)
 
-// The ground depends on nothing but the stage.
-pub fn Plaza.new(stage: Stage) -> Plaza uses nothing {
+  // The humps follow each other from the ramp to the finish.
+  claim @humps.size > 0 and @humps[0].from == 0 and @humps[@humps.size - 1].to == finish
+  claim every i in 1..@humps.size { @humps[i].from == @humps[i - 1].to }
+  claim every hump in @humps { is_gentle(hump) }
+
+// No side is so short or so high that it curves more tightly than a radius of a meter.
+spec fn is_gentle(hump: Hump) -> Bool {
+  hump.crest - hump.from >= 310 * centimeter
+    and hump.to - hump.crest >= 310 * centimeter
+    and 0 <= hump.height <= 155 * centimeter
+}
+
+pub fn Plaza.new(stage: Stage) -> Plaza {
   claim result.stage == stage
 
+  Plaza { stage, humps: humps_at(stage) }
+}
+
+// The ground depends on nothing but the stage.
+fn humps_at(stage: Stage) -> List<Hump> uses nothing {
   crests = roots.map(root => root.crest * centimeter + grown(root.creep, stage))
-  humps = List.filled_by(roots.size, i => Hump {
+  List.filled_by(roots.size, i => Hump {
     from: if i == 0 { 0 } else { (crests[i - 1] + crests[i]) / 2 },
     crest: crests[i],
     to: if i == roots.size - 1 { finish } else { (crests[i] + crests[i + 1]) / 2 },
     height: roots[i].height * centimeter + grown(roots[i].rise, stage),
   })
-
-  Plaza { stage, humps }
 }
 
 fn grown(full_centimeters: Int, stage: Stage) -> Length {
+  claim min(0, full_centimeters * centimeter) <= result <= max(0, full_centimeters * centimeter)
+
   full_centimeters * centimeter * (stage - 1) / (stage - 1 + half_grown)
 }
 
@@ -87,12 +105,18 @@ pub data Ground { height: Length, tangent: Tangent, bend: Int }
 
 // `slope_change` is how much the slope grows in a meter.
 fn Ground.new(height: Length, slope: Int, slope_change: Int) -> Ground {
+  claim result.height == height and result.bend.abs() <= slope_change.abs()
+
   tangent = Tangent.of_slope(slope)
   cosine_cubed = tangent.across * tangent.across / one * tangent.across / one
   Ground { height, tangent, bend: slope_change * cosine_cubed / one }
 }
 
 pub fn Plaza.ground_at(self, x: Length) -> Ground {
+  // No curve is tighter than a radius of a meter, which limits what a pump can give.
+  claim -one <= result.bend <= one
+  claim if x >= finish { result.height == 0 and result.bend == 0 }
+
   if x < 0 {
     return Ground(x * x / (2 * ramp_radius), x * one / ramp_radius, meter * one / ramp_radius)
   }
@@ -104,10 +128,20 @@ pub fn Plaza.ground_at(self, x: Length) -> Ground {
 // Each side of a hump is the curve 3t² - 2t³, where t runs from 0 in the hollow to 1 at the crest.
 // It's level at both ends, and bends most there.
 fn Hump.ground_at(self, x: Length) -> Ground {
+  claim if is_gentle(self) and @from <= x < @to { -one <= result.bend <= one }
+
   foot = if x < @crest { @from } else { @to }
   run = @crest - foot
   t = (x - foot) * one / run
   steepness = 6 * @height * one / run
+  prove if is_gentle(self) and @from <= x < @to {
+    -one <= steepness * (one - 2 * t) / run <= one
+  } by {
+    prove 0 <= t <= one
+    prove -3 * one <= steepness <= 3 * one
+    prove -3 * one * one <= steepness * (one - 2 * t) <= 3 * one * one
+  }
+
   Ground(
     @height * (t * t * (3 * one - 2 * t) / (one * one)) / one,
     steepness * t / one * (one - t) / one,
