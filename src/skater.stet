@@ -1,4 +1,6 @@
 // How the board moves. There's no push: gravity, friction and the rider's legs are the only forces.
+part skater_rules
+
 import ./plaza { Ground, Plaza, Tangent }
 import ./units { Length, Speed, centimeter, meter, one }
 
@@ -68,6 +70,8 @@ pub fn Skater.new() -> Skater {
 }
 
 pub fn Skater.x(self) -> Length {
+  claim result == position(@motion)
+
   match @motion {
     :rolling(roll) => roll.x
     :flying(flight) => flight.x
@@ -86,7 +90,7 @@ fn Flight.speed(self) -> Speed { (@across * @across + @up * @up).isqrt() }
 
 // Energy is counted as the square of the speed that it would give on the floor of a hollow.
 pub fn Skater.energy(self, place: Plaza) -> Int {
-  claim result == energy_over(place.ground_at(@x()), @motion)
+  claim result == energy_of(place, @motion)
 
   potential = 2 * gravity * place.ground_at(@x()).height
   match @motion {
@@ -96,25 +100,18 @@ pub fn Skater.energy(self, place: Plaza) -> Int {
   }
 }
 
-spec fn energy_over(ground: Ground, motion: Motion) -> Int {
-  match motion {
-    :rolling(roll) => roll.speed * roll.speed + 2 * gravity * ground.height
-    :flying(air) =>
-      air.across * air.across + air.up * air.up + 2 * gravity * (ground.height + air.clearance)
-  }
-}
-
 pub fn Skater.take_stance(edit self, stance: Stance) {
-  claim @motion == old @motion
+  claim @motion == old @motion and @depth == old @depth and @stance == stance
 
   @stance = stance
 }
 
 // A jump straightens the legs all at once, so it's as strong as the crouch was deep.
 pub fn Skater.jump(edit self, place: Plaza) {
-  claim if old @motion is :flying(_) or old @depth == 0 { self == old self }
-  claim if old @motion is :rolling(roll) and old @depth > 0 {
-    @depth == 0 and @motion is :flying(flight) and flight.takeoff == roll
+  claim if old @motion is :flying(_) or old @depth == 0 {
+    self == old self
+  } else {
+    is_fair_jump(place, old self, self)
   }
 
   :rolling(roll) = @motion else return
@@ -126,11 +123,13 @@ pub fn Skater.jump(edit self, place: Plaza) {
 
 // Moves on by one tick, and returns the landing if a flight has ended.
 pub fn Skater.step(edit self, place: Plaza) -> Landing? {
-  // **No free speed.** Unless the legs move against the ground, speed is only bought with height.
-  claim if @depth == old @depth or old @motion is :flying(_) {
-    energy_over(place.ground_at(@x()), @motion)
-      <= energy_over(place.ground_at((old self).x()), old @motion)
-  }
+  claim has_no_free_speed(place, old self, self)
+  claim jump_pays_only_downhill(place, old self, self)
+  claim lands_along_surface(place, old self, self)
+
+  // The legs follow the stance, by one tick of a stroke.
+  claim @stance == old @stance
+  claim @depth == (old @depth + if @stance is :crouched { 1 } else { -1 }).clamp(0, stroke_ticks)
 
   // Every flight ends by the rule of `Flight.landing`, and the player is told of just that.
   claim if old @motion is :flying(flight) and @motion is :rolling(roll) {
@@ -142,17 +141,6 @@ pub fn Skater.step(edit self, place: Plaza) -> Landing? {
     result is none
   }
 
-  // **A jump pays off only on a downward slope.** Anywhere else, the board has no more energy than
-  // it had before the jump, whether as speed or as height.
-  claim if old @motion is :flying(flight) {
-    match @motion {
-      :flying(later) => later.takeoff == flight.takeoff
-      :rolling(roll) => lands_downhill(flight, place.ground_at(flight.x).tangent)
-        or energy_over(place.ground_at(roll.x), @motion)
-          <= energy_over(place.ground_at(flight.takeoff.x), :rolling(flight.takeoff))
-    }
-  }
-
   depth = match @stance {
     :standing => max(@depth - 1, 0)
     :crouched => min(@depth + 1, stroke_ticks)
@@ -162,7 +150,9 @@ pub fn Skater.step(edit self, place: Plaza) -> Landing? {
   @depth = depth
   match @motion {
     :rolling(roll) => {
-      speed = pumped(roll.speed, place.ground_at(roll.x).bend, rise)
+      bend = place.ground_at(roll.x).bend
+      speed = pumped(roll.speed, bend, rise)
+      proof pump_keeps_to_limit(roll.speed, speed, bend, old @depth - depth)
       @motion = Roll { x: roll.x, speed }.advanced(place, depth)
     }
     :flying(flight) => {
@@ -180,31 +170,37 @@ pub fn Skater.step(edit self, place: Plaza) -> Landing? {
   none
 }
 
-spec fn speed_along(flight: Flight, tangent: Tangent) -> Int {
-  (flight.across * tangent.across + flight.up * tangent.up) / one
-}
-
-// The ground falls by at least 1 in 20, in the direction that the board will roll.
-spec fn lands_downhill(flight: Flight, tangent: Tangent) -> Bool {
-  if speed_along(flight, tangent) >= 0 { 20 * tangent.up <= -one } else { 20 * tangent.up >= one }
-}
-
 // On a curve, a body that moves toward the center speeds up, as a spinning dancer does by pulling
 // their arms in. The center is above a hollow and below a crest.
 fn pumped(speed: Speed, bend: Int, rise: Length) -> Speed {
   // **Pumping works,** but not on flat ground, from rest or with still legs.
   claim if bend == 0 or rise == 0 or speed == 0 { result == speed }
-  claim if speed > 0 and (bend > 0 and rise > 0 or bend < 0 and rise < 0) { result >= speed }
-  claim if speed > 0 and (bend > 0 and rise < 0 or bend < 0 and rise > 0) { result <= speed }
+
+  // The change is along the motion or against it, whichever way the board rolls.
+  spec gain = if speed < 0 { speed - result } else { result - speed }
+  claim if bend * rise > 0 { gain >= 0 } else { gain <= 0 }
+
+  // It's in proportion to the speed, the curve and the stroke, and rounding only makes it smaller.
+  spec exact = speed.abs() * (bend * rise).abs()
+  claim gain.abs() * meter * one <= exact
+  claim (gain.abs() + 1) * meter * one + speed.abs() * meter > exact
+
+  // On the plaza's curves, a tick of a stroke changes the speed by at most a fiftieth.
+  claim if bend.abs() <= one and rise.abs() <= rise_per_tick { 50 * gain.abs() <= speed.abs() }
 
   speed + speed * (bend * rise / meter) / one
 }
 
 fn Roll.energy(self, place: Plaza) -> Int {
+  claim result == roll_energy(place, self)
+
   @speed * @speed + 2 * gravity * place.ground_at(@x).height
 }
 
 fn Roll.advanced(self, place: Plaza, depth: Depth) -> Motion {
+  claim energy_of(place, result) <= roll_energy(place, self)
+  claim if result is :flying(flight) { flight.takeoff == self }
+
   ground = place.ground_at(@x)
   if is_thrown_off(ground, @speed, depth) and @launched(ground).flown(place) is some(flight) {
     return :flying(flight)
@@ -317,6 +313,22 @@ fn slowed(speed: Speed, friction: Size) -> Speed {
 
   loss = (friction + speed * speed / drag_distance) / ticks_per_second
   if speed < 0 { min(speed + loss, 0) } else { max(speed - loss, 0) }
+}
+
+proof fn pump_keeps_to_limit(before: Int, after: Int, bend: Int, rise: Int) {
+  require -one <= bend <= one and -1 <= rise <= 1
+
+  spec gain = if before < 0 { before - after } else { after - before }
+
+  require bend * rise > 0 or gain <= 0
+  require gain.abs() * meter * one <= before.abs() * (bend * (rise * rise_per_tick)).abs()
+
+  spec limit = pumping_limit(before.abs(), bend, rise)
+  claim after * after <= limit * limit and 50 * limit <= 51 * before.abs()
+
+  prove gain.abs() * 50 * one <= before.abs() * bend.abs() by { cases rise }
+  prove before.abs() * bend.abs() <= before.abs() * one
+  prove after.abs() <= limit
 }
 
 proof fn rounding_shrinks(n: Int) { claim (n / one) * (n / one) * one * one <= n * n }

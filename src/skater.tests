@@ -7,26 +7,28 @@ fn rolling_at(x: Length, speed: Speed, stance: Stance) -> Skater {
 }
 
 // Returns the energy after a stroke's time, which is spent half before `x` and half after it.
-fn energy_after_stroke(x: Length, from: Stance, to: Stance) -> Int {
+fn energy_after_stroke(x: Length, from: Stance, to: Stance, direction: Int = 1) -> Int {
   place = Plaza(1)
-  var skater = rolling_at(x - 60 * centimeter, 5 * meter, from)
+  var skater = rolling_at(x - direction * 60 * centimeter, direction * 5 * meter, from)
   skater.take_stance(to)
   for _ in 0..stroke_ticks { _ = skater.step(place) }
   skater.energy(place)
 }
 
-test "standing up in a hollow gains speed, and crouching there loses it" {
+test "standing up in a hollow gains speed, and crouching there loses it, rolling either way" {
   hollow = Plaza(1).humps[each(1..14)].from
-  still = energy_after_stroke(hollow, :standing, :standing)
-  expect energy_after_stroke(hollow, :crouched, :standing) > still * 108 / 100
-  expect energy_after_stroke(hollow, :standing, :crouched) < still * 92 / 100
+  direction = each(1, -1)
+  still = energy_after_stroke(hollow, :standing, :standing, direction)
+  expect energy_after_stroke(hollow, :crouched, :standing, direction) > still * 108 / 100
+  expect energy_after_stroke(hollow, :standing, :crouched, direction) < still * 92 / 100
 }
 
-test "crouching over a crest gains speed, and standing up there loses it" {
+test "crouching over a crest gains speed, and standing up there loses it, rolling either way" {
   crest = Plaza(1).humps[each(0..14)].crest
-  still = energy_after_stroke(crest, :standing, :standing)
-  expect energy_after_stroke(crest, :standing, :crouched) > still * 104 / 100
-  expect energy_after_stroke(crest, :crouched, :standing) < still * 96 / 100
+  direction = each(1, -1)
+  still = energy_after_stroke(crest, :standing, :standing, direction)
+  expect energy_after_stroke(crest, :standing, :crouched, direction) > still * 104 / 100
+  expect energy_after_stroke(crest, :crouched, :standing, direction) < still * 96 / 100
 }
 
 test "pumping on level ground does nothing" {

@@ -1,0 +1,92 @@
+// The rules of motion, in the terms that claims use. None of this is built. It repeats some of
+// the code's arithmetic on purpose, so that one slip can't change both.
+part of skater
+
+pub spec fn position(motion: Motion) -> Int {
+  match motion {
+    :rolling(roll) => roll.x
+    :flying(flight) => flight.x
+  }
+}
+
+spec fn energy_over(ground: Ground, motion: Motion) -> Int {
+  match motion {
+    :rolling(roll) => roll.speed * roll.speed + 2 * gravity * ground.height
+    :flying(air) =>
+      air.across * air.across + air.up * air.up + 2 * gravity * (ground.height + air.clearance)
+  }
+}
+
+pub spec fn energy_of(place: Plaza, motion: Motion) -> Int {
+  energy_over(place.ground_at(position(motion)), motion)
+}
+
+spec fn roll_energy(place: Plaza, roll: Roll) -> Int { energy_of(place, :rolling(roll)) }
+
+// **No free speed.** In a tick, speed is bought with height, or pumped out of a curve by the legs.
+spec fn has_no_free_speed(place: Plaza, before: Skater, after: Skater) -> Bool {
+  :rolling(roll) =
+    before.motion else return energy_of(place, after.motion) <= energy_of(place, before.motion)
+
+  ground = place.ground_at(roll.x)
+  limit = pumping_limit(roll.speed.abs(), ground.bend, before.depth - after.depth)
+  allowed = limit * limit + 2 * gravity * ground.height
+  -1 <= before.depth - after.depth <= 1
+    and 50 * limit <= 51 * roll.speed.abs()
+    and energy_of(place, after.motion) <= allowed
+    and if after.motion is :flying(flight) { roll_energy(place, flight.takeoff) <= allowed }
+}
+
+// The most that a tick's stroke can make of a speed. `rise` is 1 for standing up, -1 for crouching
+// and 0 for still legs. It's more than the speed only for rising in a hollow or sinking on a crest,
+// and then by the stroke's 2 cm as a share of the curve's radius.
+spec fn pumping_limit(speed: Int, bend: Int, rise: Int) -> Int {
+  if bend * rise <= 0 { speed } else { speed + speed * bend.abs() / (50 * one) }
+}
+
+// A jump leaves the ground where the board was and with the motion that it had. The legs add speed
+// straight up and no other way, 2.8 m/s from a full crouch, and are then straight.
+pub spec fn is_fair_jump(place: Plaza, before: Skater, after: Skater) -> Bool {
+  :rolling(roll) = before.motion else return false
+  :flying(flight) = after.motion else return false
+  tangent = place.ground_at(roll.x).tangent
+  spring = 280 * centimeter * before.depth / stroke_ticks
+  before.depth > 0
+    and after.depth == 0
+    and flight.takeoff == roll
+    and flight.x == roll.x
+    and flight.clearance == 0
+    and flight.across == roll.speed * tangent.across / one
+    and flight.up == roll.speed * tangent.up / one + spring
+}
+
+spec fn speed_along(flight: Flight, tangent: Tangent) -> Int {
+  (flight.across * tangent.across + flight.up * tangent.up) / one
+}
+
+// The ground falls by at least 1 in 20, in the direction that the board will roll.
+spec fn lands_downhill(flight: Flight, tangent: Tangent) -> Bool {
+  if speed_along(flight, tangent) >= 0 { 20 * tangent.up <= -one } else { 20 * tangent.up >= one }
+}
+
+// **A landing keeps just the motion along the surface,** and all of that on a downward slope.
+spec fn lands_along_surface(place: Plaza, before: Skater, after: Skater) -> Bool {
+  :flying(flight) = before.motion else return true
+  :rolling(roll) = after.motion else return true
+  tangent = place.ground_at(flight.x).tangent
+  along = speed_along(flight, tangent)
+  if lands_downhill(flight, tangent) { return roll.x == flight.x and roll.speed == along }
+  roll.x == flight.x and (0 <= roll.speed <= along or along <= roll.speed <= 0)
+    or roll.x == flight.takeoff.x and roll.speed == 0
+}
+
+// **A jump pays off only on a downward slope.** Anywhere else, the board has no more energy than it
+// had before the jump, whether as speed or as height.
+spec fn jump_pays_only_downhill(place: Plaza, before: Skater, after: Skater) -> Bool {
+  :flying(flight) = before.motion else return true
+  match after.motion {
+    :flying(later) => later.takeoff == flight.takeoff
+    :rolling(roll) => lands_downhill(flight, place.ground_at(flight.x).tangent)
+      or roll_energy(place, roll) <= roll_energy(place, flight.takeoff)
+  }
+}
