@@ -1,5 +1,5 @@
 // The state of the game. This module knows nothing about the screen.
-import ./lap { Lap, Move }
+import ./lap { Lap, Move, is_fair_change, is_fresh }
 import ./plaza { Plaza, Stage }
 import ./records { Records, Verdict }
 
@@ -10,6 +10,8 @@ pub type App {
   pub readonly lap: Lap,
   pub readonly phase: Phase = :ready,
 }
+  // No key gives the rider free speed: a lap goes on by its rules, or begins again from rest.
+  claim every method { is_fair_change(old @lap, @lap) or is_fresh(@lap) }
 
 pub fn App.new(take saved: Records) -> App {
   App { lap: Lap(Plaza(saved.newest_stage())), records: saved }

@@ -1,6 +1,6 @@
 // One ride across the plaza, against the clock.
 import ./plaza { Plaza }
-import ./skater { Landing, Skater, ticks_per_second }
+import ./skater { Landing, Skater, is_at_start, is_fair_jump, is_fair_tick, ticks_per_second }
 import ./speed_trace { Trace }
 import ./units { centimeter }
 
@@ -24,11 +24,50 @@ pub type Lap {
   pub readonly last_landing: (Landing, Size)? = none,
   crawling_ticks: Size = 0,
 }
+  claim (@outcome == some(:finished)) == (@skater.x() >= plaza.finish)
+  claim every method { is_fair_change(old self, self) }
 
-pub fn Lap.new(take place: Plaza) -> Lap { Lap { plaza: place, skater: Skater.new() } }
+// All that can happen to a lap. **The ground never moves,** the board only moves as the clock runs,
+// and its speed only changes by the rules of a tick or of a jump.
+pub spec fn is_fair_change(before: Lap, after: Lap) -> Bool {
+  if after.plaza != before.plaza { return false }
+  if before.outcome is not none { return after == before }
+  (place, was, now) = (before.plaza, before.skater, after.skater)
+  if after.ticks == before.ticks + 1 { return is_fair_tick(place, was, now) }
+  after.ticks == before.ticks
+    and after.outcome is none
+    and (now.motion == was.motion and now.depth == was.depth or is_fair_jump(place, was, now))
+}
+
+// Nothing is left over from an earlier lap.
+pub spec fn is_fresh(current: Lap) -> Bool {
+  is_at_start(current.skater)
+    and current.ticks == 0
+    and current.outcome is none
+    and current.speed_trace.speeds.is_empty()
+    and current.speed_trace.hollows.is_empty()
+    and current.last_landing is none
+    and current.crawling_ticks == 0
+}
+
+pub fn Lap.new(take place: Plaza) -> Lap {
+  claim result.plaza == place and is_fresh(result)
+
+  Lap { plaza: place, skater: Skater.new() }
+}
 
 pub fn Lap.make_move(edit self, move: Move) {
   claim @plaza == old @plaza and @ticks == old @ticks and @outcome == old @outcome
+
+  // Only a jump moves the board, and one from a crouch on the ground is never refused.
+  claim if move is :jump
+      and @outcome is none
+      and old @skater.motion is :rolling(_)
+      and old @skater.depth > 0 {
+    is_fair_jump(@plaza, old @skater, @skater)
+  } else {
+    @skater.motion == old @skater.motion and @skater.depth == old @skater.depth
+  }
 
   if @outcome is not none { return }
   match move {
@@ -45,10 +84,6 @@ pub fn Lap.tick(edit self) {
     @ticks == old @ticks + 1
   } else {
     @ticks == old @ticks and @outcome == old @outcome
-  }
-
-  claim if old @outcome is none {
-    (@outcome == some(:finished)) == (@skater.x() >= plaza.finish)
   }
 
   if @outcome is not none { return }

@@ -62,6 +62,8 @@ pub type Skater {
 
 // The rider begins at rest on the ramp, crouched and ready for the first hollow.
 pub fn Skater.new() -> Skater {
+  claim is_at_start(result)
+
   Skater {
     motion: :rolling(Roll { x: plaza.start, speed: 0 }),
     stance: :crouched,

@@ -23,6 +23,21 @@ pub spec fn energy_of(place: Plaza, motion: Motion) -> Int {
 
 spec fn roll_energy(place: Plaza, roll: Roll) -> Int { energy_of(place, :rolling(roll)) }
 
+// At rest and crouched, at the top of the ramp.
+pub spec fn is_at_start(rider: Skater) -> Bool {
+  rider.motion is :rolling(roll)
+    and roll.x == plaza.start
+    and roll.speed == 0
+    and rider.stance is :crouched
+    and rider.depth == stroke_ticks
+}
+
+pub spec fn is_fair_tick(place: Plaza, before: Skater, after: Skater) -> Bool {
+  has_no_free_speed(place, before, after)
+    and lands_along_surface(place, before, after)
+    and jump_pays_only_downhill(place, before, after)
+}
+
 // **No free speed.** In a tick, speed is bought with height, or pumped out of a curve by the legs.
 spec fn has_no_free_speed(place: Plaza, before: Skater, after: Skater) -> Bool {
   :rolling(roll) =
