@@ -1,7 +1,7 @@
 // One ride across the plaza, against the clock.
 import ./plaza { Plaza }
 import ./skater { Landing, Skater, is_at_start, is_fair_jump, is_fair_tick, ticks_per_second }
-import ./speed_trace { Trace }
+import ./speed_trace { Trace, adds_hollows, adds_speeds }
 import ./units { centimeter }
 
 // A board that stays slower than this for so long has stalled. One that's only turning round on a
@@ -27,16 +27,40 @@ pub type Lap {
   claim (@outcome == some(:finished)) == (@skater.x() >= plaza.finish)
   claim every method { is_fair_change(old self, self) }
 
+  // A finished lap has a gain for every hump, and no lap has one for a hump that isn't there.
+  claim match @outcome {
+    none => @speed_trace.hollows.size <= @plaza.humps.size
+    some(:finished) => @speed_trace.hollows.size == @plaza.humps.size + 1
+    some(:stalled) => @speed_trace.hollows.size <= @plaza.humps.size + 1
+  }
+
 // All that can happen to a lap. **The ground never moves,** the board only moves as the clock runs,
 // and its speed only changes by the rules of a tick or of a jump.
 pub spec fn is_fair_change(before: Lap, after: Lap) -> Bool {
   if after.plaza != before.plaza { return false }
   if before.outcome is not none { return after == before }
   (place, was, now) = (before.plaza, before.skater, after.skater)
-  if after.ticks == before.ticks + 1 { return is_fair_tick(place, was, now) }
+  if after.ticks == before.ticks + 1 {
+    return is_fair_tick(place, was, now) and is_traced(before, after)
+  }
+
   after.ticks == before.ticks
     and after.outcome is none
+    and after.speed_trace == before.speed_trace
     and (now.motion == was.motion and now.depth == was.depth or is_fair_jump(place, was, now))
+}
+
+// **The trace is of the ride.** Each tick records where it left the rider, and a stall then ends
+// the furthest hump with no speed.
+spec fn is_traced(before: Lap, after: Lap) -> Bool {
+  (was, now, motion) = (before.speed_trace, after.speed_trace, after.skater.motion)
+  if not adds_speeds(was.speeds, now.speeds, motion) { return false }
+  if after.outcome is not some(:stalled) {
+    return adds_hollows(was.hollows, now.hollows, after.plaza, motion)
+  }
+
+  now.hollows.last() == 0
+    and adds_hollows(was.hollows, now.hollows[..now.hollows.size - 1], after.plaza, motion)
 }
 
 // Nothing is left over from an earlier lap.

@@ -49,7 +49,7 @@ pub type Plaza { pub readonly stage: Stage, pub readonly humps: List<Hump> }
   // The humps follow each other from the ramp to the finish.
   claim @humps.size > 0 and @humps[0].from == 0 and @humps[@humps.size - 1].to == finish
   claim every i in 1..@humps.size { @humps[i].from == @humps[i - 1].to }
-  claim every hump in @humps { is_gentle(hump) }
+  claim every hump in @humps { is_gentle(hump) and hump.to <= finish }
 
 // No side is so short or so high that it curves more tightly than a radius of a meter.
 spec fn is_gentle(hump: Hump) -> Bool {

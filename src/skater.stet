@@ -82,6 +82,8 @@ pub fn Skater.x(self) -> Length {
 
 // This is negative when the board is going back toward the start.
 pub fn Skater.speed(self) -> Speed {
+  claim is_square_root(result.abs(), speed_squared(@motion))
+
   match @motion {
     :rolling(roll) => roll.speed
     :flying(flight) => if flight.across < 0 { -flight.speed() } else { flight.speed() }

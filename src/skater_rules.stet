@@ -9,12 +9,21 @@ pub spec fn position(motion: Motion) -> Int {
   }
 }
 
-spec fn energy_over(ground: Ground, motion: Motion) -> Int {
+pub spec fn speed_squared(motion: Motion) -> Int {
   match motion {
-    :rolling(roll) => roll.speed * roll.speed + 2 * gravity * ground.height
-    :flying(air) =>
-      air.across * air.across + air.up * air.up + 2 * gravity * (ground.height + air.clearance)
+    :rolling(roll) => roll.speed * roll.speed
+    :flying(air) => air.across * air.across + air.up * air.up
   }
+}
+
+// Rounded down.
+pub spec fn is_square_root(root: Int, square: Int) -> Bool {
+  root >= 0 and root * root <= square < (root + 1) * (root + 1)
+}
+
+spec fn energy_over(ground: Ground, motion: Motion) -> Int {
+  clearance = if motion is :flying(flight) { flight.clearance } else { 0 }
+  speed_squared(motion) + 2 * gravity * (ground.height + clearance)
 }
 
 pub spec fn energy_of(place: Plaza, motion: Motion) -> Int {

@@ -2,7 +2,7 @@
 //
 // A place is recorded when it's first reached, so rolling back never rewrites the trace.
 import ./plaza { Plaza }
-import ./skater { Skater }
+import ./skater { Motion, Skater, energy_of, is_square_root, position, speed_squared }
 import ./units { Speed, centimeter }
 
 pub const sample_spacing = 25 * centimeter
@@ -18,18 +18,53 @@ pub type Trace {
 pub fn Trace.new() -> Trace { Trace {} }
 
 pub fn Trace.record(edit self, place: Plaza, rider: Skater) {
+  claim adds_speeds(old @speeds, @speeds, rider.motion)
+  claim adds_hollows(old @hollows, @hollows, place, rider.motion)
+
   reached = min(rider.x(), plaza.finish)
-  while @speeds.size * sample_spacing <= reached { @speeds.push(rider.speed().abs()) }
+  speed = rider.speed().abs()
+  while @speeds.size * sample_spacing <= reached { @speeds.push(speed) }
 
   // A board that flies over a hollow is credited with its height.
-  next = @hollows.size
-  if next <= place.humps.size and reached >= (place.humps.get(next)?.from else plaza.finish) {
+  while @hollows.size <= place.humps.size
+      and reached >= (place.humps.get(@hollows.size)?.from else plaza.finish) {
     @hollows.push(rider.energy(place).isqrt())
   }
 }
 
+// Nothing is rewritten. The rider's speed is added for each place that's now been reached, and for
+// no other.
+pub spec fn adds_speeds(before: [Speed], after: [Speed], motion: Motion) -> Bool {
+  reached = min(position(motion), plaza.finish)
+  before.is_prefix_of(after)
+    and after.size * sample_spacing > reached
+    and every i in before.size..after.size {
+      i * sample_spacing <= reached and is_square_root(after[i], speed_squared(motion))
+    }
+}
+
+// The same for the hollows, with the speed that the rider's motion and height would give on the
+// floor of one.
+pub spec fn adds_hollows(before: [Speed], after: [Speed], place: Plaza, motion: Motion) -> Bool {
+  before.is_prefix_of(after)
+    and not has_reached_hollow(place, after.size, motion)
+    and every i in before.size..after.size {
+      has_reached_hollow(place, i, motion) and is_square_root(after[i], energy_of(place, motion))
+    }
+}
+
+// Hump i lies between hollows i and i + 1.
+spec fn has_reached_hollow(place: Plaza, i: Int, motion: Motion) -> Bool {
+  i == 0 and position(motion) >= 0
+    or 1 <= i <= place.humps.size and position(motion) >= place.humps[i - 1].to
+}
+
 // The hump that was never cleared took all the speed that there was.
-pub fn Trace.record_stall(edit self) { @hollows.push(0) }
+pub fn Trace.record_stall(edit self) {
+  claim @speeds == old @speeds and @hollows == old @hollows + [0]
+
+  @hollows.push(0)
+}
 
 // One for each hump so far. It's negative where a hump took speed.
 pub fn Trace.gains(self) -> List<Speed> {

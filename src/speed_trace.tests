@@ -1,4 +1,6 @@
-import ./riders { pump, ride }
+import ./lap { Lap }
+import ./riders { jump_at_crests, pump, recover, ride }
+import ./units { Length, meter }
 
 test "a finished lap has a speed for every place and a gain for every hump" {
   record = ride(Plaza(1), current => pump(current)).speed_trace
@@ -32,6 +34,69 @@ test "without pumping no hump gives anything, and the one that stops the board t
   furthest = (ended.speed_trace.speeds.size - 1) * sample_spacing
   expect gave_most(gains) is none
   expect took_most(gains) == ended.plaza.humps.find_where(hump => furthest < hump.to)
+}
+
+// Pumps, but jumps over the hollow before this hump.
+fn jump_over_hollow(current: Lap, hump: Size) -> lap.Move {
+  distance = current.plaza.humps[hump].from - current.skater.x()
+  if not 0 < distance < 4 * meter { return pump(current) }
+  if distance < meter { :jump } else { :crouch }
+}
+
+test "a board that flies over a hollow is credited with its height, and pays for its landing" {
+  place = Plaza(1)
+  hump = each(4, 8, 12)
+  var over: Skater? = none
+  ended = ride(place, current => {
+    if over is none and current.skater.x() >= place.humps[hump].from { over = current.skater }
+    jump_over_hollow(current, hump)
+  })
+
+  rider = over else panic("it never got there")
+  expect ended.speed_trace.hollows[hump] > rider.speed() + 20 * centimeter
+  expect (F64(ended.speed_trace.hollows[hump]) - speed_after_fall(rider, place)).abs() < 2.0
+  expect took_most(ended.speed_trace.gains()) == hump
+}
+
+// The speed that the rider would have after falling to the floor of the hollows.
+fn speed_after_fall(rider: Skater, place: Plaza) -> F64 {
+  clearance = if rider.motion is :flying(flight) { flight.clearance } else { 0 }
+  height = F64(place.ground_at(rider.x()).height + clearance)
+  (F64(rider.speed()).powi(2) + 2.0 * 9.81e6 * height).sqrt()
+}
+
+fn first_at(log: [Skater], x: Length) -> Skater? { log.first_where(rider => rider.x() >= x) }
+
+test "the trace agrees with a log of the ride, through jumps, rolling back and a stall" {
+  place = Plaza(each(1, 10))
+  style = each(0..4)
+  var log = List<Skater>()
+  ended = ride(place, current => {
+    log.push(current.skater)
+    match style {
+      0 => jump_at_crests(current, 400, 100)
+      1 => jump_over_hollow(current, 4)
+      2 => recover(current)
+      else => :crouch
+    }
+  })
+
+  log.push(ended.skater)
+  places = List.filled_by(plaza.finish / sample_spacing + 1, i => i * sample_spacing)
+  expect ended.speed_trace.speeds
+    == places.filter_map(x => first_at(log, x)).map(rider => rider.speed().abs())
+
+  gains = ended.speed_trace.gains()
+  for i, hump in place.humps {
+    entered = first_at(log, hump.from) else {
+      expect i >= gains.size
+      continue
+    }
+
+    left_with = first_at(log, hump.to).map(rider => speed_after_fall(rider, place))
+    if left_with is none and ended.outcome is none { continue }
+    expect (F64(gains[i]) - ((left_with else 0.0) - speed_after_fall(entered, place))).abs() < 4.0
+  }
 }
 
 test "a tie goes to the earlier hump" {
