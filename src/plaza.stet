@@ -13,7 +13,11 @@ const ramp_radius = 10 * meter
 pub const last_stage = 1_000_000
 pub type Stage = Int where 1 <= it <= last_stage
 
-pub fn stage_after(stage: Stage) -> Stage { min(stage + 1, last_stage) }
+pub fn stage_after(stage: Stage) -> Stage {
+  claim result == if stage == last_stage { stage } else { stage + 1 }
+
+  min(stage + 1, last_stage)
+}
 
 // The roots do half of all their growing in this many stages, and slow down from there on.
 const half_grown = 6

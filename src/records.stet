@@ -14,17 +14,20 @@ pub fn Records.new() -> Records { Records { best_ticks: Map() } }
 // by 0.
 pub type Verdict = first | ahead(Size) | behind(Size)
 
+// `best` is the stage's best time before this one.
+pub spec fn is_verdict_on(verdict: Verdict, ticks: Int, best: Ticks?) -> Bool {
+  before = best else return verdict is :first
+  match verdict {
+    :first => false
+    :ahead(margin) => ticks < before and margin == before - ticks
+    :behind(margin) => ticks >= before and margin == ticks - before
+  }
+}
+
 pub fn Records.add(edit self, stage: Stage, ticks: Ticks) -> Verdict {
   // **Only the same stage.** A time is judged by that stage's best, and changes no other.
-  claim match (old @best_ticks).get(stage) {
-    none => result is :first and @best_ticks.get(stage) == ticks
-    some(best) => @best_ticks.get(stage) == min(best, ticks) and match result {
-      :first => false
-      :ahead(margin) => ticks < best and margin == best - ticks
-      :behind(margin) => margin == ticks - best
-    }
-  }
-
+  claim is_verdict_on(result, ticks, (old @best_ticks).get(stage))
+  claim @best_ticks.get(stage) == faster((old @best_ticks).get(stage), ticks)
   claim every other: Stage {
     other == stage or @best_ticks.get(other) == (old @best_ticks).get(other)
   }
@@ -53,7 +56,13 @@ spec fn faster(a: Ticks?, b: Ticks?) -> Ticks? {
 
 // The roots have grown one stage past the latest that was finished.
 pub fn Records.newest_stage(self) -> Stage {
+  claim every stage: Stage { (stage <= result) == @has_reached(stage) }
+
   plaza.stage_after(@best_ticks.keys().max() else return 1)
+}
+
+pub spec fn Records.has_reached(self, stage: Int) -> Bool {
+  stage == 1 or any finished, _ in @best_ticks { stage <= finished + 1 }
 }
 
 test "a time is compared with its own stage's best, and a tie doesn't beat it" {

@@ -118,6 +118,59 @@ test "a lap is compared with the best on its own stage" {
   expect game.screen.contains("behind this stage's best") and game.screen.contains(best)
 }
 
+test "the verdict on the screen has this lap's time, and its margin from the best before it" {
+  var game = Game()
+  game.ride(lead_ms: 60)
+  slow = game.app.lap.ticks
+  expect game.screen.contains("Across in {seconds(slow)}. That's the time to beat on this stage.")
+  game.press("r")
+  game.ride()
+  fast = game.app.lap.ticks
+  margin = seconds(slow - fast)
+  expect game.screen.contains(
+    "Across in {seconds(fast)}. That's a new best for this stage, by {margin}!"
+  )
+
+  game.press("r")
+  game.ride(lead_ms: 60)
+  game.wait(1s)
+  expect game.screen.contains(
+    "Across in {seconds(slow)}. That's {margin} behind this stage's best."
+  )
+}
+
+test "r begins the same stage afresh from a ride, a pause or a stall, and keeps the best times" {
+  var game = Game()
+  game.ride()
+  game.press("\r")
+  times = copy game.app.records
+  game.press("\r")
+  game.press(" ")
+  game.wait(1s)
+  match each(0..3) {
+    0 => {}
+    1 => game.press("p")
+    else => while game.app.phase is :riding { game.app.tick() }
+  }
+
+  game.press("r")
+  expect game.app.phase == :ready and game.app.lap == Lap(plaza.Plaza(2))
+  expect game.app.records == times
+}
+
+test "finishing an earlier stage leads to the one after it, and the last stage leads to itself" {
+  (stage, next) = each((1, 2), (plaza.last_stage, plaza.last_stage))
+  var times = records.Records.new()
+  _ = times.add(plaza.last_stage, 3000)
+  var game = Game()
+  game.app = App(times)
+  game.app.choose_stage(stage)
+  game.ride()
+  expect game.app.phase is :finished(_)
+  game.press("\r")
+  expect game.app.phase == :ready and game.app.lap == Lap(plaza.Plaza(next))
+}
+
 test "only stages that have been reached can be chosen, and not during a lap" {
   var game = Game()
   game.ride()
