@@ -2,6 +2,7 @@
 import ./plaza
 import ./records
 import ./riders { hop_when_slow, pump }
+import ./units { meter }
 
 const up = "\x1b[A"
 const down = "\x1b[B"
@@ -65,6 +66,24 @@ test "the arrows or w and s change the stance, and Space jumps" {
   game.press(" ")
   game.wait(1s)
   expect game.screen.contains("Landed down the slope")
+}
+
+test "a landing's report names its slope, and the speed that was kept" {
+  (slope, start) = each(
+    (skater.Slope.downward, "Landed down the slope"),
+    (:level, "Landed flat"),
+    (:rising, "Landed uphill"),
+  )
+  expect landing_report(Landing { slope, speed_before: 5 * meter, speed_after: 2 * meter })
+    == "{start}, and kept 7.2 of 18.0 km/h."
+}
+
+test "the header shows the rider's speed, and the results show the highest" {
+  var game = Game()
+  game.ride()
+  top = game.app.lap.speed_trace.speeds.sorted().last() else panic("it has no speeds")
+  expect game.screen.lines()[0].contains(" {kmh(game.app.lap.skater.speed())} km/h")
+  expect game.screen.contains("at most {kmh(top)} km/h")
 }
 
 test "a rider who's put back after a hop is told why" {
