@@ -25,28 +25,57 @@ Best times are saved in `buckled-plaza/records.json`, under `$XDG_STATE_HOME` or
 Delete that file to take the roots back to the first stage.
 
 ## What's proved
-- Unless your legs move against the ground, speed is only ever gained by losing height.
+These hold for every move and every tick, in the game's state (`App`) and all that's inside it.
+
+**Speed**
+- A lap begins at rest on the ramp, and the board only moves as the clock runs.
+- In a tick, speed is gained only by losing height, by standing up in a hollow or by crouching over
+  a crest, whichever way you're rolling. A pump adds at most its 2 cm as a share of the curve's
+  radius, which is never over 2%. On level tiles or in the air it adds nothing.
+- A jump needs a crouch on the ground. It adds speed straight up and no other way, in proportion to
+  the crouch, and 2.8 m/s at most.
 - A landing keeps no more than the motion along the surface, and all of that on a downward slope.
 - After a jump that lands anywhere else, the board has no more speed and height together than it
   had before the jump.
-- The ground doesn't change as a lap is ridden.
+
+**Stages and times**
+- A stage always has the same ground, and that doesn't change as a lap is ridden.
+- Restarting, choosing a stage and letting the roots grow each begin a fresh lap and keep the best
+  times. That lap is on the same stage, the chosen one and the next one (if there is one). No stage
+  can be ridden before it's been reached.
 - A lap sets a time only by finishing. That's compared with the best on the stage that was ridden,
-  and changes no other stage's.
+  and changes no other stage's. The verdict and its margin come from that comparison.
 - Adding or merging times never loses a best time or makes one slower.
-- Of the gains in the trace, the ones picked as giving and taking the most are the largest and the
-  smallest.
+
+**The trace**
+- Each place has the speed of the tick that first reached it, and is never rewritten.
+- So has each hollow, with the board's height counted as speed. A hump's gain is the difference
+  between its two hollows, a stall ends the furthest hump at no speed, and a finished lap has a gain
+  for every hump.
+- Of those gains, the ones picked as giving and taking the most are the largest and the smallest.
 
 ## What's only tested
-That pumping gains speed in the right places and loses it in the wrong ones (only the sign of its
-formula is proved), that the ground's slopes match its heights, that the roots grow slowly and spoil
-an old rhythm, that a sample of stages up to the last can be crossed, and that the trace measures
-each hump correctly. So are the keys, the screen, and saving, including through a crash or with
-several copies at once. Overflow is checked at run time.
+- **That you get the speed that you've earned.** For a rolling or flying board, the proofs only set
+  upper limits. The pump's formula is proved, but that a ride really gains by it is tested. So are
+  friction, how far the board goes in a tick, being thrown off a crest and when a lap stalls.
+- **The ground's shape.** The proofs take its heights, slopes and curves as given. That they agree
+  with each other is tested, as is that the roots grow slowly and spoil an old rhythm, and that a
+  sample of stages up to the last can be crossed.
+- **That a slow hop doesn't get you over a hump** unless it lands on a downward slope, on three
+  stages and apart from the 1.5 cm that NOTES.md allows.
+- **That saved times stay fair.** The file doesn't say which physics set them. Instead,
+  src/saved_times.tests pins the ground, and every tick of laps with each kind of takeoff and
+  landing. A change that none of those laps meets would pass it.
+- **The keys, the screen and saving,** including through a crash or with several copies at once.
+  So the verdict and the trace are proved as values, and their words and bars are tested.
+
+Overflow and indexes are checked at run time, and the proofs are about calls that pass those checks.
 
 ## The code
 | In src/ | |
 |-|-|
 | units, plaza, skater | The ground at each stage, and the physics |
+| skater_rules | The rules of motion that the physics is proved to keep |
 | lap, speed_trace | One timed ride, and its trace |
 | records, record_file | Best times, and their file |
 | app, view, main | The game's state, its keys and screens, and the terminal |
