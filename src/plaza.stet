@@ -138,13 +138,9 @@ fn Hump.ground_at(self, x: Length) -> Ground {
   run = @crest - foot
   t = (x - foot) * one / run
   steepness = 6 * @height * one / run
-  prove if is_gentle(self) and @from <= x < @to {
-    -one <= steepness * (one - 2 * t) / run <= one
-  } by {
-    prove 0 <= t <= one
-    prove -3 * one <= steepness <= 3 * one
-    prove -3 * one * one <= steepness * (one - 2 * t) <= 3 * one * one
-  }
+
+  // A gentle side has a steepness of at most 3, and a run of over 3 meters.
+  prove if is_gentle(self) and @from <= x < @to { -one <= steepness * (one - 2 * t) / run <= one }
 
   Ground(
     @height * (t * t * (3 * one - 2 * t) / (one * one)) / one,

@@ -319,6 +319,7 @@ fn slowed(speed: Speed, friction: Size) -> Speed {
   if speed < 0 { min(speed + loss, 0) } else { max(speed - loss, 0) }
 }
 
+// Turns what `pumped` claims of a speed into the limit on energy that `has_no_free_speed` sets.
 proof fn pump_keeps_to_limit(before: Int, after: Int, bend: Int, rise: Int) {
   require -one <= bend <= one and -1 <= rise <= 1
 
@@ -329,10 +330,6 @@ proof fn pump_keeps_to_limit(before: Int, after: Int, bend: Int, rise: Int) {
 
   spec limit = pumping_limit(before.abs(), bend, rise)
   claim after * after <= limit * limit and 50 * limit <= 51 * before.abs()
-
-  prove gain.abs() * 50 * one <= before.abs() * bend.abs() by { cases rise }
-  prove before.abs() * bend.abs() <= before.abs() * one
-  prove after.abs() <= limit
 }
 
 proof fn rounding_shrinks(n: Int) { claim (n / one) * (n / one) * one * one <= n * n }
