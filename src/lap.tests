@@ -1,5 +1,5 @@
 import ./riders { pump, ride }
-import ./units { meter }
+import ./units { centimeter, meter }
 
 test "pumping in rhythm crosses the plaza, and better timing is faster" {
   good = ride(Plaza(1), current => pump(current))
@@ -48,6 +48,28 @@ test "a jump that's aimed at the back of the first hump beats pumping alone" {
   })
 
   expect slope == :downward and jumped.outcome == :finished and jumped.ticks < pumped.ticks
+}
+
+test "hops that all land flat or uphill don't beat pumping alone" {
+  takeoffs = [270, 1170, 2070, 2970, 3890, 4860, 5790, 6660].map(x => x * centimeter)
+  var slopes = List<skater.Slope>()
+  hopped = ride(Plaza(1), current => {
+    if current.last_landing is some((landing, tick)) and tick == current.ticks {
+      slopes.push(landing.slope)
+    }
+
+    x = current.skater.x()
+    takeoff = takeoffs.first_where(at => -40 * centimeter <= x - at < 12 * centimeter)
+    if takeoff is some(at) {
+      if x < at { :crouch } else { :jump }
+    } else {
+      pump(current)
+    }
+  })
+
+  expect slopes.size >= takeoffs.size and not slopes.first_items(takeoffs.size).has(:downward)
+  expect hopped.outcome == :finished
+  expect hopped.ticks >= ride(Plaza(1), current => pump(current)).ticks
 }
 
 test "whatever is pressed, a lap that's then left alone comes to an end" (

@@ -160,6 +160,17 @@ test "a hop that ends higher than its speed could have climbed goes back to wher
   expect skater.motion == :rolling(Roll { x, speed: 0 })
 }
 
+test "a hop that lands uphill doesn't clear a hump that friction would have stopped the board on" {
+  place = Plaza(1)
+  crest = place.humps[13].crest
+  var still = rolling_at(12_506 * centimeter, 370 * centimeter, :crouched)
+  var hopper = copy still
+  expect not still.coasts_past(place, crest, 1)
+  hopper.jump(place)
+  expect hopper.fly(place).slope == :rising
+  expect not hopper.coasts_past(place, crest, 1)
+}
+
 fn is_thrown_by_first_crest(speed: Speed, stance: Stance) -> Bool {
   place = Plaza(1)
   var skater = rolling_at(place.humps[0].crest - centimeter, speed, stance)
