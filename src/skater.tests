@@ -126,9 +126,6 @@ fn Skater.coasts_past(edit self, place: Plaza, crest: Length, direction: Int) ->
   false
 }
 
-// Just past a crest, the ground that counts as level is up to this much lower than the crest.
-const level_crown = 15 * centimeter / 10
-
 test "a hop never gets a slow rider over a hump, either way, unless it lands on a downward slope" {
   place = Plaza(each(1, 10, plaza.last_stage))
   direction = each(1, -1)
@@ -137,7 +134,7 @@ test "a hop never gets a slow rider over a hump, either way, unless it lands on 
     for distance in 0..3 * meter by 10 * centimeter {
       for speed in 0..5 * meter by 25 * centimeter {
         var skater = rolling_at(hump.crest - direction * distance, direction * speed, :crouched)
-        if skater.energy(place) >= 2 * gravity * (hump.height - level_crown) { continue }
+        if skater.energy(place) >= 2 * gravity * hump.height { continue }
         skater.jump(place)
         if skater.fly(place).slope is :downward { continue }
         expect not skater.coasts_past(place, hump.crest, direction)
@@ -147,6 +144,76 @@ test "a hop never gets a slow rider over a hump, either way, unless it lands on 
   }
 
   expect tried > 500
+}
+
+// How a rider who keeps still gets to a place, if they do. The energy is from just before it.
+type Arrival = arrived(energy: Int) | stopped_short | thrown_off
+
+fn arrival(rider: Skater, place: Plaza, x: Length) -> Arrival {
+  direction = (x - rider.x()).sign()
+  var still = copy rider
+  loop {
+    energy = still.energy(place)
+    _ = still.step(place)
+    if direction == 0 or (still.x() - x) * direction >= 0 { return :arrived(energy) }
+    if still.motion is :flying(_) { return :thrown_off }
+    if still.speed() * direction <= 0 { return :stopped_short }
+  }
+}
+
+// Jumps, and expects to land no better off than `still` is by rolling to the same place. Returns
+// false if there's nothing to compare, as when the jump lands on a downward slope and may pay off.
+fn Skater.hops_for_nothing(edit self, place: Plaza, still: Skater) -> Bool {
+  takeoff = @x()
+  @jump(place)
+  landing = @fly(place)
+  if landing.slope is :downward { return false }
+  if landing.is_put_back {
+    expect @motion == :rolling(Roll { x: takeoff, speed: 0 })
+    return false
+  }
+
+  rolled = arrival(still, place, @x())
+  expect rolled is not :stopped_short
+  :arrived(energy) = rolled else return false
+  expect @energy(place) <= energy
+  true
+}
+
+test "a hop that lands flat or uphill is never further on or faster than keeping still" {
+  place = Plaza(each(1, 10, plaza.last_stage))
+  direction = each(1, -1)
+  var compared = 0
+  for x in -3 * meter..plaza.finish by 83 * centimeter {
+    for speed in 0..10 * meter by 70 * centimeter {
+      for depth in [1, 8, stroke_ticks] {
+        still = rolling_at(x, direction * speed, :crouched)
+        var hopper = Skater { ..still, depth }
+        if hopper.hops_for_nothing(place, still) { compared += 1 }
+      }
+    }
+  }
+
+  expect compared > 2000
+}
+
+test "a hop doesn't undo a crouch for free: both, on the way up a hump, never beat standing still" {
+  place = Plaza(each(1, 10, plaza.last_stage))
+  direction = each(1, -1)
+  var compared = 0
+  for hump in place.humps {
+    for distance in meter..3 * meter by 25 * centimeter {
+      for (speed, crouch_ticks) in [(4, 4), (4, 12), (4, 24), (6, 4), (6, 12)] {
+        still = rolling_at(hump.crest - direction * distance, direction * speed * meter, :standing)
+        var hopper = copy still
+        hopper.take_stance(:crouched)
+        for _ in 0..crouch_ticks { _ = hopper.step(place) }
+        if hopper.hops_for_nothing(place, still) { compared += 1 }
+      }
+    }
+  }
+
+  expect compared > 100
 }
 
 test "a hop that ends higher than its speed could have climbed goes back to where it began" {
