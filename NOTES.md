@@ -5,11 +5,14 @@
   surface, and also that jumps pay off only on a downward slope. By the first rule alone, hopping
   onto each crest gains height for nothing, and in a trial it was the fastest way across. So on
   level or rising ground the legs give way after the landing: the board keeps the motion along the
-  surface, but no more speed than it would have had by rolling there without friction.
-- **What if rolling would never have got that high?** The rider is put back at rest where they
-  jumped, and is told so. The board used to stop dead where it landed. That kept as much as 39 cm of
-  free height, and on grown stages it got riders over humps that they were too slow for. Saved times
-  were kept through this change, since it only touches laps in which the board had stopped dead.
+  surface, but no more speed than it would have had by rolling there, friction and all. If the jump
+  began on a crest's curve, it also pays for standing up there.
+- **What if rolling would never have got that far?** The rider is put back at rest where they
+  jumped, and is told so. Stopping dead where they landed would keep the height for nothing.
+- **Should times from before 2027-01-09 be set aside?** They're kept, since no best time may be lost.
+  Until then, hops that landed flat or uphill kept more speed: eight careful ones took a second off
+  a pumped lap, which is less than one well-aimed jump gives. Laps without such a landing ride the
+  same. The file doesn't say which physics set a time, so only deleting it clears the old ones.
 - **How can a time be beaten, if the roots grow after every lap?** Any stage that has been reached
   can be ridden again, exactly as it was.
 
@@ -32,8 +35,6 @@
   standing or in the air. The stance can be changed in the air, which gains and loses nothing.
 - A fast board is thrown off a sharp crest, and lands as a jump does. A crouch holds it down longer.
 - A slope gentler than 1 in 20 counts as level. Downward means in the direction that the board rolls.
-  The level top of a hump reaches up to 1.5 cm below its crest, so a hop to the far edge of it can
-  cross with that much less than rolling would need.
 - A board that can't clear a hump rolls back, and can be pumped out of the hollow. After 1.5 s at
   under 0.15 m/s it has stalled, which sets no time and doesn't grow the roots.
 - Finishing an earlier stage again leads to the stage after it, and grows nothing new.

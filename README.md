@@ -36,7 +36,7 @@ These hold for every move and every tick, in the game's state (`App`) and all th
   the crouch, and 2.8 m/s at most.
 - A landing keeps no more than the motion along the surface, and all of that on a downward slope.
 - After a jump that lands anywhere else, the board has no more speed and height together than it
-  had before the jump.
+  had before the jump. At worst it's put back where it jumped, at rest.
 
 **Stages and times**
 - A stage always has the same ground, and that doesn't change as a lap is ridden.
@@ -61,8 +61,9 @@ These hold for every move and every tick, in the game's state (`App`) and all th
 - **The ground's shape.** The proofs take its heights, slopes and curves as given. That they agree
   with each other is tested, as is that the roots grow slowly and spoil an old rhythm, and that a
   sample of stages up to the last can be crossed.
-- **That a slow hop doesn't get you over a hump** unless it lands on a downward slope, on three
-  stages and apart from the 1.5 cm that NOTES.md allows.
+- **That a hop which lands flat or uphill is no faster than rolling,** and doesn't get you over a
+  hump that you're too slow for. That's tested on three stages. The proof alone would let a hop
+  skip friction.
 - **That saved times stay fair.** The file doesn't say which physics set them. Instead,
   src/saved_times.tests pins the ground, and every tick of laps with each kind of takeoff and
   landing. A change that none of those laps meets would pass it.

@@ -37,6 +37,8 @@ pub data Flight {
   across: Speed,
   up: Speed,
   takeoff: Roll,  // without the jump's spring
+  // The crouch that the rider jumped from, which is 0 if a crest threw the board off.
+  jump_depth: Depth = 0,
 }
 
 pub type Motion = rolling(Roll) | flying(Flight)
@@ -44,7 +46,7 @@ pub type Motion = rolling(Roll) | flying(Flight)
 // As the board meets it, so rolling back turns a rising slope into a downward one.
 pub type Slope = downward | level | rising
 
-// A board that lands higher than it could have rolled, and not on a downward slope, is put back at
+// A board that lands where it couldn't have rolled to, and not on a downward slope, is put back at
 // rest where it took off.
 pub data Landing {
   slope: Slope,
@@ -122,6 +124,7 @@ pub fn Skater.jump(edit self, place: Plaza) {
   if @depth == 0 { return }
   var flight = roll.launched(place.ground_at(roll.x))
   flight.up += full_spring * @depth / stroke_ticks
+  flight.jump_depth = @depth
   self = Skater { motion: :flying(flight), stance: :standing, depth: 0 }
 }
 
@@ -138,7 +141,7 @@ pub fn Skater.step(edit self, place: Plaza) -> Landing? {
   // Every flight ends by the rule of `Flight.landing`, and the player is told of just that.
   claim if old @motion is :flying(flight) and @motion is :rolling(roll) {
     result is some(landing)
-      and landing == flight.landing(place.ground_at(flight.x), flight.takeoff.energy(place))
+      and landing == flight.landing(place.ground_at(flight.x), flight.earned_energy(place))
       and roll.speed == landing.speed_after
       and roll.x == if landing.is_put_back { flight.takeoff.x } else { flight.x }
   } else {
@@ -161,7 +164,7 @@ pub fn Skater.step(edit self, place: Plaza) -> Landing? {
     }
     :flying(flight) => {
       next = flight.flown(place) else {
-        landing = flight.landing(place.ground_at(flight.x), flight.takeoff.energy(place))
+        landing = flight.landing(place.ground_at(flight.x), flight.earned_energy(place))
         x = if landing.is_put_back { flight.takeoff.x } else { flight.x }
         @motion = :rolling(Roll { x, speed: landing.speed_after })
         return landing
@@ -237,6 +240,22 @@ fn Roll.rolled(self, place: Plaza) -> Roll {
   Roll { x, speed: if average < 0 { -squared.isqrt() } else { squared.isqrt() } }
 }
 
+// Rolls on with still legs until it has reached `x`. Returns none if it runs out of speed first.
+fn Roll.coasted_to(self, place: Plaza, x: Length) -> Roll? {
+  claim if result is some(there) { roll_energy(place, there) <= roll_energy(place, self) }
+
+  direction = (x - @x).sign()
+  var roll = self
+  while (x - roll.x) * direction > 0 {
+    invariant roll_energy(place, roll) <= roll_energy(place, self)
+
+    if roll.speed * direction <= 0 { return none }
+    roll = roll.rolled(place)
+  }
+
+  roll
+}
+
 fn Roll.launched(self, ground: Ground) -> Flight {
   claim energy_over(ground, :flying(result)) <= energy_over(ground, :rolling(self))
 
@@ -267,23 +286,40 @@ fn Flight.flown(self, place: Plaza) -> Flight? {
   Flight { ..self, x, clearance, across, up: @up - fall }
 }
 
-fn Flight.landing(self, ground: Ground, takeoff_energy: Int) -> Landing {
+// The most energy that the board may keep here, unless it lands on a downward slope. After a jump,
+// that's what it would have had by rolling here, or none if it would never have got this far.
+fn Flight.earned_energy(self, place: Plaza) -> Int? {
+  claim if result is some(energy) { energy <= roll_energy(place, @takeoff) }
+
+  if @jump_depth == 0 { return @takeoff.energy(place) }
+
+  // A jump also stands the rider up. Over a crest that has its cost, or each hop would make room
+  // for another crouch.
+  crest_bend = min(place.ground_at(@takeoff.x).bend, 0)
+  speed = pumped(@takeoff.speed, crest_bend, @jump_depth * rise_per_tick)
+  prove speed.abs() <= @takeoff.speed.abs()
+  prove speed * speed <= @takeoff.speed * @takeoff.speed
+  there = try Roll { x: @takeoff.x, speed }.coasted_to(place, @x)
+  there.energy(place)
+}
+
+fn Flight.landing(self, ground: Ground, earned_energy: Int?) -> Landing {
   // **A landing keeps just the motion along the surface.** It keeps all of that on a downward
-  // slope, and anywhere else unless it would leave more energy than there was before the jump.
+  // slope, and anywhere else unless it would leave more energy than the board has earned.
   spec along = speed_along(self, ground.tangent)
   spec is_downhill = lands_downhill(self, ground.tangent)
   spec potential = 2 * gravity * ground.height
   claim 0 <= result.speed_after <= along or along <= result.speed_after <= 0
-  claim if is_downhill or along * along + potential <= takeoff_energy {
+  claim if is_downhill or is_within(along * along + potential, earned_energy) {
     result.speed_after == along
   }
 
   claim (result.slope is :downward) == is_downhill
-  claim result.is_put_back == (not is_downhill and potential > takeoff_energy)
+  claim result.is_put_back == not (is_downhill or is_within(potential, earned_energy))
   claim if result.is_put_back {
     result.speed_after == 0
   } else {
-    is_downhill or result.speed_after * result.speed_after + potential <= takeoff_energy
+    is_downhill or is_within(result.speed_after * result.speed_after + potential, earned_energy)
   }
 
   // No landing makes the board faster than it was in the air.
@@ -295,15 +331,14 @@ fn Flight.landing(self, ground: Ground, takeoff_energy: Int) -> Landing {
   speed_before = @speed()
   if slope is :downward { return Landing { slope, speed_before, speed_after: kept } }
 
-  // Stopping dead up there would keep the height, which could be enough to get over the hump.
-  spare = takeoff_energy - 2 * gravity * ground.height
-  if spare < 0 {
-    return Landing { slope, speed_before, speed_after: 0, is_put_back: true }
+  // The legs give way. Otherwise a hop onto each crest would climb it for nothing.
+  if earned_energy is some(earned) and earned >= 2 * gravity * ground.height {
+    rolling_speed = (earned - 2 * gravity * ground.height).isqrt()
+    return Landing { slope, speed_before, speed_after: kept.clamp(-rolling_speed, rolling_speed) }
   }
 
-  // The legs give way. Otherwise a hop onto each crest would climb it for nothing.
-  rolling_speed = spare.isqrt()
-  Landing { slope, speed_before, speed_after: kept.clamp(-rolling_speed, rolling_speed) }
+  // Stopping dead up there would keep the height, which could be enough to get over the hump.
+  Landing { slope, speed_before, speed_after: 0, is_put_back: true }
 }
 
 fn slope_met(tangent: Tangent, speed: Speed) -> Slope {

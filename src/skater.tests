@@ -92,7 +92,7 @@ test "a landing keeps the part of the motion that runs along the surface" {
       takeoff: Roll { x: 0, speed: 0 },
     }
 
-    expect flight.landing(ground, takeoff_energy: 0).speed_after == kept * meter
+    expect flight.landing(ground, earned_energy: none).speed_after == kept * meter
   }
 }
 

@@ -32,6 +32,8 @@ pub spec fn energy_of(place: Plaza, motion: Motion) -> Int {
 
 spec fn roll_energy(place: Plaza, roll: Roll) -> Int { energy_of(place, :rolling(roll)) }
 
+spec fn is_within(energy: Int, earned: Int?) -> Bool { earned is some(most) and energy <= most }
+
 // At rest and crouched, at the top of the ramp.
 pub spec fn is_at_start(rider: Skater) -> Bool {
   rider.motion is :rolling(roll)
@@ -49,6 +51,12 @@ pub spec fn is_fair_tick(place: Plaza, before: Skater, after: Skater) -> Bool {
 
 // **No free speed.** In a tick, speed is bought with height, or pumped out of a curve by the legs.
 spec fn has_no_free_speed(place: Plaza, before: Skater, after: Skater) -> Bool {
+  // Being put back at rest returns a height that the board already had, and none of its speed.
+  if before.motion is :flying(flight)
+      and after.motion == :rolling(Roll { x: flight.takeoff.x, speed: 0 }) {
+    return true
+  }
+
   :rolling(roll) =
     before.motion else return energy_of(place, after.motion) <= energy_of(place, before.motion)
 
@@ -78,6 +86,7 @@ pub spec fn is_fair_jump(place: Plaza, before: Skater, after: Skater) -> Bool {
   before.depth > 0
     and after.depth == 0
     and flight.takeoff == roll
+    and flight.jump_depth == before.depth
     and flight.x == roll.x
     and flight.clearance == 0
     and flight.across == roll.speed * tangent.across / one
@@ -105,11 +114,11 @@ spec fn lands_along_surface(place: Plaza, before: Skater, after: Skater) -> Bool
 }
 
 // **A jump pays off only on a downward slope.** Anywhere else, the board has no more energy than it
-// had before the jump, whether as speed or as height.
+// had before the jump, whether as speed or as height. `Flight.earned_energy` is stricter still.
 spec fn jump_pays_only_downhill(place: Plaza, before: Skater, after: Skater) -> Bool {
   :flying(flight) = before.motion else return true
   match after.motion {
-    :flying(later) => later.takeoff == flight.takeoff
+    :flying(later) => later.takeoff == flight.takeoff and later.jump_depth == flight.jump_depth
     :rolling(roll) => lands_downhill(flight, place.ground_at(flight.x).tangent)
       or roll_energy(place, roll) <= roll_energy(place, flight.takeoff)
   }

@@ -169,7 +169,7 @@ fn riding_status(current: Lap) {
 
 fn landing_report(landing: Landing) -> Text {
   if landing.is_put_back {
-    return "Too slow to land that high! You're back where you jumped."
+    return "Too slow to land there! You're back where you jumped."
   }
 
   place = match landing.slope {
