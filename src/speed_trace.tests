@@ -58,6 +58,26 @@ test "a board that flies over a hollow is credited with its height, and pays for
   expect took_most(ended.speed_trace.gains()) == hump
 }
 
+test "a jump that overshoots a hump, or is still in the air at the finish, doesn't make it the best" {
+  place = Plaza(1)
+  (hump, lead_ms) = each((9, 120), (13, 30))
+  takeoff = place.humps[hump].crest - meter
+  ended = ride(place, current => {
+    distance = takeoff - current.skater.x()
+    if 0 < distance < 5 * meter / 2 {
+      :crouch
+    } else if -meter < distance <= 0 {
+      :jump
+    } else {
+      pump(current, lead_ms)
+    }
+  })
+
+  plain = ride(place, current => pump(current, lead_ms))
+  expect ended.outcome == :finished and ended.ticks > plain.ticks
+  expect gave_most(ended.speed_trace.gains()) == gave_most(plain.speed_trace.gains())
+}
+
 // The speed that the rider would have after falling to the floor of the hollows.
 fn speed_after_fall(rider: Skater, place: Plaza) -> F64 {
   clearance = if rider.motion is :flying(flight) { flight.clearance } else { 0 }
