@@ -21,6 +21,13 @@ pub fn Trace.record(edit self, place: Plaza, rider: Skater) {
   claim adds_speeds(old @speeds, @speeds, rider.motion)
   claim adds_hollows(old @hollows, @hollows, place, rider.motion)
 
+  // A jump pays off only by landing, so no hump is credited with one that's still in the air.
+  claim if rider.motion is :flying(flight) {
+    every i in (old @hollows).size..@hollows.size {
+      @hollows[i] * @hollows[i] <= energy_of(place, :rolling(flight.takeoff))
+    }
+  }
+
   reached = min(rider.x(), plaza.finish)
   speed = rider.speed().abs()
   while @speeds.size * sample_spacing <= reached { @speeds.push(speed) }
