@@ -43,8 +43,9 @@
 - The clock counts hundredths of a second of the game, so a slow terminal slows both together. A tie
   doesn't beat a best time.
 - A hump's gain is the change in speed from the hollow before it to the hollow after it, each when
-  first reached. A board in the air there is credited with its height, so a bad landing counts
-  against the hump that it's on. The hump that stalls a lap takes all the speed it was entered with.
+  first reached. A board in the air there is credited with its height, but after a jump with no more
+  than rolling there would have left it. So a landing, good or bad, counts for the hump that it's on.
+  The hump that stalls a lap takes all the speed it was entered with.
 - A gain that's too wide for its hump on the screen is left out of the trace's bottom row.
 - If the records can't be read, the game doesn't start, and leaves the file alone. If they can't be
   saved, it says so, tries again after each finish and at the end, and exits with 1 if that fails.

@@ -49,9 +49,10 @@ These hold for every move and every tick, in the game's state (`App`) and all th
 
 **The trace**
 - Each place has the speed of the tick that first reached it, and is never rewritten.
-- So has each hollow, with the board's height counted as speed. A hump's gain is the difference
-  between its two hollows, a stall ends the furthest hump at no speed, and a finished lap has a gain
-  for every hump.
+- So has each hollow, with the board's height counted as speed. A jump that's still in the air never
+  counts for more than the board had before it.
+- A hump's gain is the difference between its two hollows, a stall ends the furthest hump at no
+  speed, and a finished lap has a gain for every hump.
 - Of those gains, the ones picked as giving and taking the most are the largest and the smallest.
 
 ## What's only tested
@@ -62,8 +63,8 @@ These hold for every move and every tick, in the game's state (`App`) and all th
   with each other is tested, as is that the roots grow slowly and spoil an old rhythm, and that a
   sample of stages up to the last can be crossed.
 - **That a hop which lands flat or uphill is no faster than rolling,** and doesn't get you over a
-  hump that you're too slow for. That's tested on three stages. The proof alone would let a hop
-  skip friction.
+  hump that you're too slow for. That's tested on three stages. So, on one, is that the trace counts
+  a jump over a hollow as if you had rolled. The proofs alone would let a jump skip friction.
 - **That saved times stay fair.** The file doesn't say which physics set them. Instead,
   src/saved_times.tests pins the ground, and every tick of laps with each kind of takeoff and
   landing. A change that none of those laps meets would pass it.

@@ -106,6 +106,17 @@ pub fn Skater.energy(self, place: Plaza) -> Int {
   }
 }
 
+// The same, without what a jump has only lent the board until it lands.
+pub fn Skater.lasting_energy(self, place: Plaza) -> Int {
+  claim result == lasting_energy_of(place, @motion)
+  claim if @motion is :flying(flight) { result <= max(roll_energy(place, flight.takeoff), 0) }
+
+  :flying(flight) = @motion else return @energy(place)
+
+  // A board that couldn't have rolled this far would be put back at rest.
+  min(@energy(place), flight.earned_energy(place) else 0)
+}
+
 pub fn Skater.take_stance(edit self, stance: Stance) {
   claim @motion == old @motion and @depth == old @depth and @stance == stance
 

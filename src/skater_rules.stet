@@ -30,6 +30,12 @@ pub spec fn energy_of(place: Plaza, motion: Motion) -> Int {
   energy_over(place.ground_at(position(motion)), motion)
 }
 
+// In the air, that's no more than a landing on level ground may keep.
+pub spec fn lasting_energy_of(place: Plaza, motion: Motion) -> Int {
+  :flying(flight) = motion else return energy_of(place, motion)
+  min(energy_of(place, motion), flight.earned_energy(place) else 0)
+}
+
 spec fn roll_energy(place: Plaza, roll: Roll) -> Int { energy_of(place, :rolling(roll)) }
 
 spec fn is_within(energy: Int, earned: Int?) -> Bool { earned is some(most) and energy <= most }

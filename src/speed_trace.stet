@@ -2,7 +2,9 @@
 //
 // A place is recorded when it's first reached, so rolling back never rewrites the trace.
 import ./plaza { Plaza }
-import ./skater { Motion, Skater, energy_of, is_square_root, position, speed_squared }
+import ./skater {
+  Motion, Skater, energy_of, is_square_root, lasting_energy_of, position, speed_squared,
+}
 import ./units { Speed, centimeter }
 
 pub const sample_spacing = 25 * centimeter
@@ -32,10 +34,10 @@ pub fn Trace.record(edit self, place: Plaza, rider: Skater) {
   speed = rider.speed().abs()
   while @speeds.size * sample_spacing <= reached { @speeds.push(speed) }
 
-  // A board that flies over a hollow is credited with its height.
+  // A board that flies over a hollow is credited with its height, but not with its jump.
   while @hollows.size <= place.humps.size
       and reached >= (place.humps.get(@hollows.size)?.from else plaza.finish) {
-    @hollows.push(rider.energy(place).isqrt())
+    @hollows.push(rider.lasting_energy(place).isqrt())
   }
 }
 
@@ -50,13 +52,14 @@ pub spec fn adds_speeds(before: [Speed], after: [Speed], motion: Motion) -> Bool
     }
 }
 
-// The same for the hollows, with the speed that the rider's motion and height would give on the
+// The same for the hollows, with the speed that the rider's lasting energy would give on the
 // floor of one.
 pub spec fn adds_hollows(before: [Speed], after: [Speed], place: Plaza, motion: Motion) -> Bool {
   before.is_prefix_of(after)
     and not has_reached_hollow(place, after.size, motion)
     and every i in before.size..after.size {
-      has_reached_hollow(place, i, motion) and is_square_root(after[i], energy_of(place, motion))
+      has_reached_hollow(place, i, motion)
+        and is_square_root(after[i], lasting_energy_of(place, motion))
     }
 }
 

@@ -43,9 +43,11 @@ fn jump_over_hollow(current: Lap, hump: Size) -> lap.Move {
   if distance < meter { :jump } else { :crouch }
 }
 
-test "a board that flies over a hollow is credited with its height, and pays for its landing" {
+test "a board that flies over a hollow is credited as if it had rolled, and pays for its landing" {
   place = Plaza(1)
-  hump = each(4, 8, 12)
+
+  // In the last case, crouching too early costs the hump before even more than the landing does.
+  (hump, worst) = each((4, 4), (8, 8), (12, 11))
   var over: Skater? = none
   ended = ride(place, current => {
     if over is none and current.skater.x() >= place.humps[hump].from { over = current.skater }
@@ -53,9 +55,19 @@ test "a board that flies over a hollow is credited with its height, and pays for
   })
 
   rider = over else panic("it never got there")
-  expect ended.speed_trace.hollows[hump] > rider.speed() + 20 * centimeter
-  expect (F64(ended.speed_trace.hollows[hump]) - speed_after_fall(rider, place)).abs() < 2.0
-  expect took_most(ended.speed_trace.gains()) == hump
+  rolled = ride(place, current => {
+    move = jump_over_hollow(current, hump)
+    if move is :jump { :crouch } else { move }
+  })
+
+  // That's more than its speed, since it has height. The two riders pass the hollow out of step, so
+  // they may differ by two ticks of friction.
+  credited = ended.speed_trace.hollows[hump]
+  expect rider.motion is :flying(_) and credited > rider.speed()
+  expect 0 <= rolled.speed_trace.hollows[hump] - credited < 15 * centimeter / 10
+  gains = ended.speed_trace.gains()
+  expect gains[hump] < min(0, rolled.speed_trace.gains()[hump] - meter / 2)
+  expect took_most(gains) == worst
 }
 
 test "a jump that overshoots a hump, or is still in the air at the finish, doesn't make it the best" {
@@ -78,8 +90,13 @@ test "a jump that overshoots a hump, or is still in the air at the finish, doesn
   expect gave_most(ended.speed_trace.gains()) == gave_most(plain.speed_trace.gains())
 }
 
-// The speed that the rider would have after falling to the floor of the hollows.
+// The speed that the rider would have after falling to the floor of the hollows. What counts during
+// a jump is checked against a rolling rider above.
 fn speed_after_fall(rider: Skater, place: Plaza) -> F64 {
+  if rider.motion is :flying(flight) and flight.jump_depth > 0 {
+    return F64(rider.lasting_energy(place)).sqrt()
+  }
+
   clearance = if rider.motion is :flying(flight) { flight.clearance } else { 0 }
   height = F64(place.ground_at(rider.x()).height + clearance)
   (F64(rider.speed()).powi(2) + 2.0 * 9.81e6 * height).sqrt()
