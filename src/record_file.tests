@@ -57,3 +57,10 @@ test "a damaged file is refused, and never overwritten" {
   expect save(records_of([(1, 2200)])) fails json.Error { .. }
   expect io.read_text(path()) == damaged
 }
+
+test "a file that the game really wrote is read, with the stage that it reached" {
+  run_as_written()
+  io.make_private_folders(folder())
+  io.save(path(), `{"best_ticks":[[1,2243]]}`)
+  expect load() == records_of([(1, 2243)]) and load().newest_stage() == 2
+}

@@ -231,3 +231,20 @@ test "a screen of any size can be drawn" (columns: u8, rows: u8) {
   for _ in 0..500 { game.app.tick() }
   game.press("")
 }
+
+test "any keys can be pressed on any screen, and the best times are kept" (
+  size: (u8, u8),
+  steps: List<(u8, u8)>,
+) {
+  keys = ["\r", up, down, left, right, " ", "p", "r"]
+  var times = records.Records.new()
+  _ = times.add(2, 1)
+  var game = Game((Int(size.0) % 100, Int(size.1) % 30))
+  game.app = App(times)
+  for (key, wait) in steps.first_items(30) {
+    game.press(keys[key % keys.size])
+    for _ in 0..wait { game.app.tick() }
+  }
+
+  expect game.app.records.best_ticks.get(2) == 1
+}
