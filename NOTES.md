@@ -13,6 +13,15 @@
   Until then, hops that landed flat or uphill kept more speed: eight careful ones took a second off
   a pumped lap, which is less than one well-aimed jump gives. Laps without such a landing ride the
   same. The file doesn't say which physics set a time, so only deleting it clears the old ones.
+- **Is time that's saved in the air a payoff?** The rule on jumps limits speed and height, and not
+  time. A flight skips the slow part of a climb, or a crest that would have thrown the board. In
+  trials, one such hop took up to 0.14 s off a pumped lap, and jumping over the finish line 0.06 s.
+  A very slow climber can save 0.7 s. To stop that, a bad landing would have to cost time as well.
+- **Is a hop into a steep climb a downward landing, if the board then rolls back?** It counts as one,
+  so it keeps its height and is reported as a good landing. It could count as uphill instead.
+- **Should two running copies see each other's times?** They don't, so one can call a lap the best
+  when the other has saved a faster one. The file keeps the faster. The game could read it again
+  after each finish.
 - **How can a time be beaten, if the roots grow after every lap?** Any stage that has been reached
   can be ridden again, exactly as it was.
 
@@ -49,4 +58,4 @@
 - A gain that's too wide for its hump on the screen is left out of the trace's bottom row.
 - If the records can't be read, the game doesn't start, and leaves the file alone. If they can't be
   saved, it says so, tries again after each finish and at the end, and exits with 1 if that fails.
-- Another running copy's times are kept in the file, but aren't shown until the next start.
+- Another running copy's times are kept in the file, and are shown from the next start.
