@@ -67,7 +67,8 @@ These hold for every move and every tick, in the game's state (`App`) and all th
   a jump over a hollow as if you had rolled. The proofs alone would let a jump skip friction.
 - **That saved times stay fair.** The file doesn't say which physics set them. Instead,
   src/saved_times.tests pins the ground, and every tick of laps with each kind of takeoff and
-  landing. A change that none of those laps meets would pass it. NOTES.md says how older times differ.
+  landing. A change that none of those laps meets would pass it.
+  NOTES.md says how older times differ.
 - **The keys, the screen and saving,** including through a crash or with several copies at once.
   So the verdict and the trace are proved as values, and their words and bars are tested.
 

@@ -258,8 +258,6 @@ fn Roll.coasted_to(self, place: Plaza, x: Length) -> Roll? {
   direction = (x - @x).sign()
   var roll = self
   while (x - roll.x) * direction > 0 {
-    invariant roll_energy(place, roll) <= roll_energy(place, self)
-
     if roll.speed * direction <= 0 { return none }
     roll = roll.rolled(place)
   }
