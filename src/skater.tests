@@ -1,3 +1,5 @@
+import ./wording { kmh }
+
 fn rolling_at(x: Length, speed: Speed, stance: Stance) -> Skater {
   Skater {
     motion: :rolling(Roll { x, speed }),
@@ -236,6 +238,25 @@ test "a hop that lands uphill doesn't clear a hump that friction would have stop
   hopper.jump(place)
   expect hopper.fly(place).slope == :rising
   expect not hopper.coasts_past(place, crest, 1)
+}
+
+test "a hop toward the start, up the far side of a hump, lands uphill" {
+  place = Plaza(1)
+  x = 13_040 * centimeter
+  var skater = rolling_at(x, -50 * centimeter, :crouched)
+  skater.jump(place)
+  landing = skater.fly(place)
+  expect landing.slope == :rising and landing.is_put_back
+  expect skater.motion == :rolling(Roll { x, speed: 0 })
+}
+
+test "a hop straight up lands downward, on either side of a hump, and rolls down it" {
+  place = Plaza(1)
+  (x, direction, speed) = each((12_540 * centimeter, -1, "3.1"), (13_040 * centimeter, 1, "3.1"))
+  var skater = rolling_at(x, 0, :crouched)
+  skater.jump(place)
+  expect skater.fly(place).slope == :downward
+  expect skater.x() == x and skater.speed().sign() == direction and kmh(skater.speed()) == speed
 }
 
 fn is_thrown_by_first_crest(speed: Speed, stance: Stance) -> Bool {

@@ -2,7 +2,7 @@
 import ./plaza
 import ./records
 import ./riders { hop_when_slow, pump }
-import ./units { meter }
+import ./units { centimeter, meter }
 
 const up = "\x1b[A"
 const down = "\x1b[B"
@@ -95,6 +95,35 @@ test "a rider who's put back after a hop is told why" {
   game.press(" ")
   game.wait(1s)
   expect game.screen.contains("You're back where you jumped")
+}
+
+// Rolls in on stage 10, and keeps still until it's time to jump.
+fn jumping_on_stage_10(tick: Int) -> Game {
+  var times = records.Records.new()
+  _ = times.add(9, 3000)
+  var game = Game()
+  game.app = App(times)
+  game.press("")
+  game.press("\r")
+  for _ in 0..tick { game.app.tick() }
+  game.press(" ")
+  game
+}
+
+test "a hop further up a climb lands uphill, even if the board would bounce back down" {
+  var game = jumping_on_stage_10(1304)
+  game.wait(580ms)
+  expect game.screen.contains("13.62 s")
+  expect game.screen.contains("Too slow to land there! You're back where you jumped.")
+  rider = game.app.lap.skater
+  expect rider.motion is :rolling(_) and rider.speed() == 0
+  expect (rider.x() - 2942 * centimeter).abs() <= centimeter / 2
+}
+
+test "a hop back down a climb lands down the slope" {
+  var game = jumping_on_stage_10(1324)
+  game.wait(1s)
+  expect game.screen.contains("Landed down the slope, and kept 4.1 of 10.2 km/h.")
 }
 
 test "a lap can be finished from the keyboard" {
