@@ -143,6 +143,7 @@ pub fn Skater.jump(edit self, place: Plaza) {
 pub fn Skater.step(edit self, place: Plaza) -> Landing? {
   claim has_no_free_speed(place, old self, self)
   claim jump_pays_only_downhill(place, old self, self)
+  claim climbs_no_higher_by_jumping(place, old self, self)
   claim lands_along_surface(place, old self, self)
 
   // The legs follow the stance, by one tick of a stroke.

@@ -117,6 +117,33 @@ test "of all the jumps along the plaza, many gain, and each of those lands on a 
   expect gains >= 10
 }
 
+// The slope is measured here, from where the board went and how high the ground is, so that a
+// landing which the game misjudges isn't skipped.
+test "a hop onto ground that rises ahead never gains, and is never called downward" {
+  place = Plaza(each(1, 10, plaza.last_stage))
+  direction = each(1, -1)
+  var climbs = 0
+  for x in -3 * meter..plaza.finish by 47 * centimeter {
+    for speed in [5, 20, 50, 100, 150, 300, 600].map(each => each * centimeter) {
+      for depth in [8, stroke_ticks] {
+        var hopper = Skater { ..rolling_at(x, direction * speed, :crouched), depth }
+        before = hopper.energy(place)
+        hopper.jump(place)
+        while hopper.motion is :flying(_) {
+          touchdown = hopper.x()
+          landing = hopper.step(place) else continue
+          ahead = touchdown + (touchdown - x).sign() * centimeter
+          if place.ground_at(ahead).height <= place.ground_at(touchdown).height { continue }
+          expect hopper.energy(place) <= before and landing.slope is not :downward
+          climbs += 1
+        }
+      }
+    }
+  }
+
+  expect climbs > 1000
+}
+
 // Whether the board gets to the far side of `crest`, if the rider keeps still from now on.
 fn Skater.coasts_past(edit self, place: Plaza, crest: Length, direction: Int) -> Bool {
   for _ in 0..3 * ticks_per_second {

@@ -53,6 +53,7 @@ pub spec fn is_fair_tick(place: Plaza, before: Skater, after: Skater) -> Bool {
   has_no_free_speed(place, before, after)
     and lands_along_surface(place, before, after)
     and jump_pays_only_downhill(place, before, after)
+    and climbs_no_higher_by_jumping(place, before, after)
 }
 
 // **No free speed.** In a tick, speed is bought with height, or pumped out of a curve by the legs.
@@ -128,4 +129,13 @@ spec fn jump_pays_only_downhill(place: Plaza, before: Skater, after: Skater) -> 
     :rolling(roll) => lands_downhill(flight, place.ground_at(flight.x).tangent)
       or roll_energy(place, roll) <= roll_energy(place, flight.takeoff)
   }
+}
+
+// **A jump into a climb never pays off.** This is the harm, however slopes are told apart: if the
+// ground rises at all ahead of a flight, it ends with no more speed and height than it began with.
+spec fn climbs_no_higher_by_jumping(place: Plaza, before: Skater, after: Skater) -> Bool {
+  :flying(flight) = before.motion else return true
+  :rolling(roll) = after.motion else return true
+  rises_ahead = flight.across * place.ground_at(flight.x).tangent.up > 0
+  not rises_ahead or roll_energy(place, roll) <= roll_energy(place, flight.takeoff)
 }
