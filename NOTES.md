@@ -17,8 +17,6 @@
   time. A flight skips the slow part of a climb, or a crest that would have thrown the board. In
   trials, one such hop took up to 0.14 s off a pumped lap, and jumping over the finish line 0.06 s.
   A very slow climber can save 0.7 s. To stop that, a bad landing would have to cost time as well.
-- **Is a hop into a steep climb a downward landing, if the board then rolls back?** It counts as one,
-  so it keeps its height and is reported as a good landing. It could count as uphill instead.
 - **Should two running copies see each other's times?** They don't, so one can call a lap the best
   when the other has saved a faster one. The file keeps the faster. The game could read it again
   after each finish.
@@ -30,7 +28,8 @@
 2. **Pumping works.** Standing up in a hollow or crouching over a crest speeds me up, and doing it
    the other way round slows me down.
 3. **A landing keeps just the motion along the surface.**
-4. **A jump pays off only if I land on a downward slope.**
+4. **A jump pays off only if I land on a downward slope.** One that lands on ground rising ahead of
+   me never leaves me with more speed and height together than I had.
 5. **The roots grow between laps, and never during one.** A stage is the same each time I ride it.
 6. **My time is compared only with times on the same stage,** and a best time is never lost or
    replaced by a slower one.
@@ -43,7 +42,9 @@
 - A jump is as strong as the crouch was deep, and leaves the rider standing. Space does nothing when
   standing or in the air. The stance can be changed in the air, which gains and loses nothing.
 - A fast board is thrown off a sharp crest, and lands as a jump does. A crouch holds it down longer.
-- A slope gentler than 1 in 20 counts as level. Downward means in the direction that the board rolls.
+- A slope gentler than 1 in 20 counts as level. A landing's slope is judged in the direction that the
+  board was flying across the plaza, whichever way it then rolls. A flight straight up and down has
+  no direction, so it's judged by the way that the board rolls, and any real slope is downward.
 - A board that can't clear a hump rolls back, and can be pumped out of the hollow. After 1.5 s at
   under 0.15 m/s it has stalled, which sets no time and doesn't grow the roots.
 - Finishing an earlier stage again leads to the stage after it, and grows nothing new.

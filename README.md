@@ -35,8 +35,10 @@ These hold for every move and every tick, in the game's state (`App`) and all th
 - A jump needs a crouch on the ground. It adds speed straight up and no other way, in proportion to
   the crouch, and 2.8 m/s at most.
 - A landing keeps no more than the motion along the surface, and all of that on a downward slope.
+  That's ground which falls the way that the board was flying, or either way after a hop straight up.
 - After a jump that lands anywhere else, the board has no more speed and height together than it
-  had before the jump. At worst it's put back where it jumped, at rest.
+  had before the jump. That includes all ground that rises ahead of it, even if it bounces back. At
+  worst it's put back where it jumped, at rest.
 
 **Stages and times**
 - A stage always has the same ground, and that doesn't change as a lap is ridden.

@@ -11,13 +11,20 @@ test "a stage rides exactly as it did when its times were saved" {
     == [2236, 2161, 2133]
 }
 
-type Style = pumping | jumping(lead_ms: Int, crouch_ms: Int) | hopping | recovering | keeping_still
+type Style =
+  | pumping
+  | jumping(lead_ms: Int, crouch_ms: Int)
+  | hopping
+  | hopping_at(tick: Int)
+  | recovering
+  | keeping_still
 
 fn Style.move(self, current: Lap) -> Move {
   match self {
     :pumping => pump(current)
     :jumping(lead_ms, crouch_ms) => jump_at_crests(current, lead_ms, crouch_ms)
     :hopping => hop_when_slow(current)
+    :hopping_at(tick) => if current.ticks == tick { :jump } else { :crouch }
     :recovering => recover(current)
     :keeping_still => :crouch
   }
@@ -34,6 +41,7 @@ const pinned_laps = [
   Pinned { stage: 10, style: :jumping(400, 100), ticks: 2388, path: 131186612 },
   Pinned { stage: plaza.last_stage, style: :pumping, ticks: 2285, path: 886549066 },
   Pinned { stage: 2, style: :hopping, ticks: 8423, path: 672275831 },
+  Pinned { stage: 10, style: :hopping_at(1304), ticks: 9017, path: 3272393 },
   Pinned { stage: 1, style: :recovering, ticks: 8971, path: 641126548 },
   Pinned { stage: 1, style: :keeping_still, ticks: 8906, path: 385583131 },
 ]

@@ -43,7 +43,7 @@ pub data Flight {
 
 pub type Motion = rolling(Roll) | flying(Flight)
 
-// As the board meets it, so rolling back turns a rising slope into a downward one.
+// As the board meets it, so flying back toward the start turns a rising slope into a downward one.
 pub type Slope = downward | level | rising
 
 // A board that lands where it couldn't have rolled to, and not on a downward slope, is put back at
@@ -337,7 +337,9 @@ fn Flight.landing(self, ground: Ground, earned_energy: Int?) -> Landing {
 
   kept = (@across * ground.tangent.across + @up * ground.tangent.up) / one
   proof projecting_adds_nothing(@across, @up, ground.tangent.across, ground.tangent.up)
-  slope = slope_met(ground.tangent, kept)
+
+  // A flight straight up and down has no direction, so it goes by the way that the board will roll.
+  slope = slope_met(ground.tangent, if @across == 0 { kept } else { @across })
   speed_before = @speed()
   if slope is :downward { return Landing { slope, speed_before, speed_after: kept } }
 

@@ -104,9 +104,11 @@ spec fn speed_along(flight: Flight, tangent: Tangent) -> Int {
   (flight.across * tangent.across + flight.up * tangent.up) / one
 }
 
-// The ground falls by at least 1 in 20, in the direction that the board will roll.
+// The ground falls by at least 1 in 20, in the direction that the board is flying across the plaza.
+// If it's flying straight up and down, that's the direction that it will roll in.
 spec fn lands_downhill(flight: Flight, tangent: Tangent) -> Bool {
-  if speed_along(flight, tangent) >= 0 { 20 * tangent.up <= -one } else { 20 * tangent.up >= one }
+  is_forward = flight.across > 0 or flight.across == 0 and speed_along(flight, tangent) >= 0
+  if is_forward { 20 * tangent.up <= -one } else { 20 * tangent.up >= one }
 }
 
 // **A landing keeps just the motion along the surface,** and all of that on a downward slope.
