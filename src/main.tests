@@ -3,6 +3,8 @@ import sockets { FakeSignals }
 import system { FakeDisk, FakeEnv, FakeLog, FakeStdin, FakeStdout }
 import tasks
 import unix { FakeTerminal }
+import extra/tui
+import ./lap { Lap, Move }
 import ./plaza { Plaza }
 import ./riders { pump, ride }
 
@@ -43,11 +45,17 @@ test "it says so if there's no terminal" {
 // Rolls in on the first stage, and then presses each key when a good rider would. The lap is over
 // within 30 seconds.
 fn type_a_lap(start: Duration = 1s, lead_ms: Int = 120) {
+  type_moves(start, current => pump(current, lead_ms))
+}
+
+// Keys are pressed only between frames, so that the game rides exactly the lap that's planned here.
+fn type_moves(start: Duration, choose: fn(Lap) -> Move) {
   Stdin.after(start, "\r")
   _ = ride(Plaza(1), current => {
-    move = pump(current, lead_ms)
-    if (move is :stand) != (current.skater.stance is :standing) {
-      Stdin.after(start + 10ms * current.ticks, if move is :stand { "w" } else { "s" })
+    held: Move = if current.skater.stance is :standing { :stand } else { :crouch }
+    move = if current.ticks % 2 == 0 { choose(current) } else { held }
+    if move != held {
+      Stdin.after(start + 10ms * current.ticks + 5ms, if move is :stand { "w" } else { "s" })
     }
 
     move
@@ -92,4 +100,78 @@ test "it won't start on records that it can't read" {
   record_file.save(Records.new())
   io.save(record_file.path(), "shopping list")
   expect main() == 1 and Log.lines.any(line => line.contains("records.json"))
+}
+
+// Does what another copy of the game does when it sets these times.
+fn save_elsewhere(times: [(Int, Int)]) {
+  var theirs = Records.new()
+  for (stage, ticks) in times { _ = theirs.add(stage, ticks) }
+  record_file.save(theirs)
+}
+
+// `screens` has everything that was shown from just before the finish, however briefly, and
+// `results` is the last of those.
+data Finish { exit_code: u8, screens: List<Text>, results: Text }
+
+// Runs the game, rides stage 1 in 23.04 s and quits. `meanwhile` is called partway through the lap.
+fn finish_after<E>(meanwhile: fn() fails E) -> Finish {
+  Terminal.rows = 10  // A low screen is quicker to draw.
+  Stdin.after(500ms, "\x1b[D".repeat(2))
+  type_moves(1s, current => pump(current, if current.ticks < 1500 { 64 } else { 120 }))
+  Stdin.after(30s, "q")
+  (screens, exit_code) = tasks.all(
+    () => {
+      _ = tasks.sleep(10s)
+      meanwhile()
+      _ = tasks.sleep(14s)
+      watch_screen(5s)
+    },
+    () => main(),
+  )
+
+  results = screens.last() else panic("nothing was drawn")
+  Finish { exit_code, screens, results }
+}
+
+// Returns the screen as it is after each escape sequence that's sent in this time.
+fn watch_screen(time: Duration) -> List<Text> {
+  var pane = tui.Pane.new(Terminal.columns, Terminal.rows, 0)
+  _ = pane.push(Stdout.out)
+  seen = Stdout.out.size
+  _ = tasks.sleep(time)
+  Stdout.out[seen..].split(0x1b).filter(piece => not piece.is_empty()).map(piece => {
+    _ = pane.push(concat(["\x1b", piece]))
+    pane.frame(0).text()
+  })
+}
+
+test "a lap is judged against what another copy saved during it, and that copy's times are shown" {
+  run_as_written()
+  save_elsewhere([(1, 9000)])
+  finish = finish_after(() => save_elsewhere([(1, 2000), (5, 2100)]))
+  expect finish.results.contains("Across in 23.04 s. That's 3.04 s behind this stage's best.")
+  expect finish.results.contains("Stage 1 of 6") and finish.results.contains("Best 20.00 s")
+  expect record_file.load().best_ticks == Map.of_pairs([(1, 2000), (5, 2100)])
+}
+
+test "a lap ties with another copy's time, or beats it by the difference" {
+  run_as_written()
+  (theirs, verdict) = each(
+    (some(2304), "That ties this stage's best."),
+    (some(2500), "That's a new best for this stage, by 1.96 s!"),
+    (none, "That's a new best for this stage, by 66.96 s!"),
+  )
+  save_elsewhere([(1, 9000)])
+  finish = finish_after(() => if theirs is some(ticks) { save_elsewhere([(1, ticks)]) })
+  expect finish.results.contains("Across in 23.04 s. {verdict}")
+  expect finish.exit_code == 0 and record_file.load().best_ticks.get(1) == 2304
+}
+
+test "if the file is damaged during a lap, it's left alone, and the lap is judged without it" {
+  run_as_written()
+  save_elsewhere([(1, 9000)])
+  finish = finish_after(() => io.save(record_file.path(), "shopping list"))
+  expect finish.results.contains("That's a new best for this stage, by 66.96 s!")
+  expect finish.results.contains("Your times aren't saved")
+  expect finish.exit_code == 1 and io.read_text(record_file.path()) == "shopping list"
 }
