@@ -1,4 +1,5 @@
 // These tests run the real main on a fake terminal. Time is simulated, so waiting takes no time.
+import file_details
 import sockets { FakeSignals }
 import system { FakeDisk, FakeEnv, FakeLog, FakeStdin, FakeStdout }
 import tasks
@@ -7,6 +8,7 @@ import extra/tui
 import ./lap { Lap, Move }
 import ./plaza { Plaza }
 import ./riders { pump, ride }
+import ./wording { seconds }
 
 with Env = FakeEnv { vars: Map.of_pairs([("HOME", "/home")]), arguments: [] },
   Fs, Disk, FileInfo, FileControl = FakeDisk.new(),
@@ -174,4 +176,54 @@ test "if the file is damaged during a lap, it's left alone, and the lap is judge
   expect finish.results.contains("That's a new best for this stage, by 66.96 s!")
   expect finish.results.contains("Your times aren't saved")
   expect finish.exit_code == 1 and io.read_text(record_file.path()) == "shopping list"
+}
+
+// In each of these, the file can still be read.
+type Trouble = no_trouble | full_disk | read_only_folder
+
+fn Trouble.begin(self) {
+  match self {
+    :no_trouble => {}
+    :full_disk => Fs.free_bytes = 0
+    :read_only_folder => file_details.chmod("/home/.local/state/buckled-plaza", 0x140)  // r-x
+  }
+}
+
+fn on_stage_1(time: Int?) -> List<(Int, Int)> {
+  if time is some(ticks) { [(1, ticks)] } else { [] }
+}
+
+test "whoever set the best time, and whether or not it can save, no screen gives a false best" {
+  run_as_written()
+  set_time_limit(120s)
+  known: Int? = each(none, some(2000), some(9000))
+  theirs: Int? = each(none, some(1900), some(2304), some(2305))
+  trouble = each(Trouble.all)
+  save_elsewhere(on_stage_1(known))
+  finish = finish_after(() => {
+    save_elsewhere(on_stage_1(theirs) + [(5, 2100)])
+    trouble.begin()
+  })
+
+  to_beat = [known, theirs].filter_map(time => time).min()
+  verdict = match to_beat {
+    none => "That's the time to beat"
+    some(2304) => "That ties"
+    some(best) if best < 2304 => "That's {seconds(2304 - best)} behind"
+    some(best) => "That's a new best for this stage, by {seconds(best - 2304)}!"
+  }
+
+  best = min(to_beat else 2304, 2304)
+  expect finish.results.contains(verdict)
+  expect finish.results.contains("Stage 1 of 6   Best {seconds(best)}")
+  for screen in finish.screens {
+    expect screen.contains(verdict) or not screen.contains("That")
+    expect best == 2304 or not screen.contains("Best 23.04 s")
+  }
+
+  // There's only something to warn of if the lap really is the best.
+  is_unsaved = to_beat != best and trouble is not :no_trouble
+  expect finish.results.contains("Your times aren't saved") == is_unsaved
+  expect finish.exit_code == if is_unsaved { 1 } else { 0 }
+  expect record_file.load().best_ticks.get(1) == if is_unsaved { to_beat } else { some(best) }
 }
