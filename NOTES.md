@@ -17,9 +17,6 @@
   time. A flight skips the slow part of a climb, or a crest that would have thrown the board. In
   trials, one such hop took up to 0.14 s off a pumped lap, and jumping over the finish line 0.06 s.
   A very slow climber can save 0.7 s. To stop that, a bad landing would have to cost time as well.
-- **Should two running copies see each other's times?** They don't, so one can call a lap the best
-  when the other has saved a faster one. The file keeps the faster. The game could read it again
-  after each finish.
 - **How can a time be beaten, if the roots grow after every lap?** Any stage that has been reached
   can be ridden again, exactly as it was.
 
@@ -32,7 +29,8 @@
    me never leaves me with more speed and height together than I had.
 5. **The roots grow between laps, and never during one.** A stage is the same each time I ride it.
 6. **My time is compared only with times on the same stage,** and a best time is never lost or
-   replaced by a slower one.
+   replaced by a slower one. I'm never told that a lap is my best when a time as fast was already
+   saved for that stage, in a file that can be read.
 7. **The trace names the humps that really gave and took the most.**
 
 ## Other rules
@@ -59,4 +57,10 @@
 - A gain that's too wide for its hump on the screen is left out of the trace's bottom row.
 - If the records can't be read, the game doesn't start, and leaves the file alone. If they can't be
   saved, it says so, tries again after each finish and at the end, and exits with 1 if that fails.
-- Another running copy's times are kept in the file, and are shown from the next start.
+- A finish is judged against the faster of the best that this copy knows and the best that's in the
+  file just before the lap is saved, even if that save fails. From then on, this copy shows all the
+  times that it found there, and offers the stages that they reach.
+- If the file can't be read at a finish, the lap is judged by the times that this copy knows, and the
+  file is left alone. Those times then count as not saved, whether or not the lap beat one.
+- A lap never waits for the disk while it's being ridden. Its results are shown at once, but its
+  verdict, and the keys that begin another lap, wait for the file.

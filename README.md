@@ -22,7 +22,8 @@ The trace along the bottom shows your speed, and what each hump gave or took in 
 the most of each. A good first lap takes about 23 seconds.
 
 Best times are saved in `buckled-plaza/records.json`, under `$XDG_STATE_HOME` or `~/.local/state`.
-Delete that file to take the roots back to the first stage.
+Delete that file to take the roots back to the first stage. Copies of the game that run at the same
+time share it, and each picks up the others' times whenever it finishes a lap.
 
 ## What's proved
 These hold for every move and every tick, in the game's state (`App`) and all that's inside it.
@@ -45,8 +46,11 @@ These hold for every move and every tick, in the game's state (`App`) and all th
 - Restarting, choosing a stage and letting the roots grow each begin a fresh lap and keep the best
   times. That lap is on the same stage, the chosen one and the next one (if there is one). No stage
   can be ridden before it's been reached.
-- A lap sets a time only by finishing. That's compared with the best on the stage that was ridden,
-  and changes no other stage's. The verdict and its margin come from that comparison.
+- A lap sets a time only by finishing, and only on the stage that was ridden. No other lap can begin
+  until it's been judged.
+- The verdict and its margin come from the faster of two bests on that stage: the one that this copy
+  knew, and the one that was found in the file. So a lap is never called the best if a time as fast
+  was found. All the times that were found are taken in. Finding them is only tested.
 - Adding or merging times never loses a best time or makes one slower.
 
 **The trace**
@@ -72,6 +76,7 @@ These hold for every move and every tick, in the game's state (`App`) and all th
   landing. A change that none of those laps meets would pass it.
   NOTES.md says how older times differ.
 - **The keys, the screen and saving,** including through a crash or with several copies at once.
+  That includes reading the file at each finish, even when the disk is full or read-only.
   So the verdict and the trace are proved as values, and their words and bars are tested.
 
 Overflow and indexes are checked at run time, and the proofs are about calls that pass those checks.

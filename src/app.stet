@@ -1,9 +1,11 @@
 // The state of the game. This module knows nothing about the screen.
 import ./lap { Lap, Move, is_fair_change, is_fresh }
 import ./plaza { Plaza, Stage }
-import ./records { Records, Verdict, is_verdict_on }
+import ./records { Records, Verdict, faster, is_verdict_on }
 
-pub type Phase = ready | riding | paused | finished(Verdict) | stalled
+// A lap that has crossed the line is `judging` until the file has been read, since another copy of
+// the game may have saved a faster time.
+pub type Phase = ready | riding | paused | judging | finished(Verdict) | stalled
 
 pub type App {
   pub readonly records: Records,
@@ -13,13 +15,19 @@ pub type App {
   // No key gives the rider free speed: a lap goes on by its rules, or begins again from rest.
   claim every method { is_fair_change(old @lap, @lap) or is_fresh(@lap) }
 
-  // **Only riding changes the best times.**
-  claim every method except [tick] { identical(@records, old @records) }
+  // **Only a finished lap changes the best times.** It waits to be judged, and nothing else gives
+  // it a verdict.
+  claim every method except [judge] {
+    identical(@records, old @records)
+      and (if old @phase is :judging { self == old self })
+      and (if @phase is :finished(_) { @phase == old @phase and @lap == old @lap })
+  }
 
   // The phase, which chooses the screen, is true to the lap.
   claim match @phase {
     :ready => is_fresh(@lap)
     :riding | :paused => @lap.outcome is none
+    :judging => @lap.outcome == some(:finished)
     :finished(_) => @lap.outcome == some(:finished) and @records.best_ticks.has(@lap.plaza.stage)
     :stalled => @lap.outcome == some(:stalled)
   }
@@ -59,19 +67,7 @@ pub fn App.make_move(edit self, move: Move) {
 }
 
 pub fn App.tick(edit self) {
-  // Only a finish sets a time, and it counts on the stage that was ridden and no other.
   claim @lap.plaza == old @lap.plaza
-  claim if old @phase is :riding and @lap.outcome == some(:finished) {
-    @records.best_ticks.get(@lap.plaza.stage)
-      == min((old @records).best_ticks.get(@lap.plaza.stage) else @lap.ticks, @lap.ticks)
-  } else {
-    @records == old @records
-  }
-
-  claim every other: Stage {
-    other == @lap.plaza.stage
-      or @records.best_ticks.get(other) == (old @records).best_ticks.get(other)
-  }
 
   // The clock runs just while riding, and the ride goes on until the lap is over.
   claim if old @phase is :riding {
@@ -80,25 +76,68 @@ pub fn App.tick(edit self) {
     self == old self
   }
 
-  // **The verdict** compares this lap's time with what was the best on its own stage.
-  claim if old @phase is :riding and @phase is :finished(verdict) {
-    is_verdict_on(verdict, @lap.ticks, (old @records).best_ticks.get(@lap.plaza.stage))
-  }
-
   if @phase is not :riding { return }
   @lap.tick()
   outcome = @lap.outcome else return
   @phase = match outcome {
-    :finished => :finished(@records.add(@lap.plaza.stage, @lap.ticks))
+    :finished => :judging
     :stalled => :stalled
   }
 }
 
+// The best times, counting a lap that's still waiting to be judged.
+pub fn App.times_to_save(self) -> Records {
+  claim every stage: Stage {
+    result.best_ticks.get(stage) == faster(@records.best_ticks.get(stage), @new_time_on(stage))
+  }
+
+  var times = copy @records
+  if @phase is :judging { _ = times.add(@lap.plaza.stage, @lap.ticks) }
+  times
+}
+
+// Only a finish sets a time, and it counts on the stage that was ridden and no other.
+spec fn App.new_time_on(self, stage: Stage) -> Int? {
+  if @phase is :judging and stage == @lap.plaza.stage { @lap.ticks } else { none }
+}
+
+// `found` is what the file held just before this lap was saved.
+pub fn App.judge(edit self, found: Records) {
+  claim @lap == old @lap
+  claim if old @phase is not :judging { self == old self }
+
+  // **The verdict** compares this lap's time with the faster of the two bests on its own stage.
+  spec known = (old @records).best_ticks.get(old @lap.plaza.stage)
+  spec saved = found.best_ticks.get(old @lap.plaza.stage)
+  claim if old @phase is :judging {
+    @phase is :finished(verdict) and is_verdict_on(verdict, @lap.ticks, faster(known, saved))
+  }
+
+  // **No lap is called the best if a time as fast was already saved.**
+  claim if old @phase is :judging and saved is some(best) and best <= @lap.ticks {
+    @phase is :finished(:behind(_))
+  }
+
+  // Each stage is left with the fastest of the time that was known, the one found and this lap's.
+  claim if old @phase is :judging {
+    every stage: Stage {
+      @records.best_ticks.get(stage) == faster(
+        faster((old @records).best_ticks.get(stage), found.best_ticks.get(stage)),
+        (old self).new_time_on(stage),
+      )
+    }
+  }
+
+  if @phase is not :judging { return }
+  @records.merge(found)
+  @phase = :finished(@records.add(@lap.plaza.stage, @lap.ticks))
+}
+
 // Goes back to the top of the ramp, on the same stage.
 pub fn App.restart(edit self) {
-  claim @is_ready_on(old @lap.plaza.stage)
+  claim old @phase is :judging or @is_ready_on(old @lap.plaza.stage)
 
-  @wait_at(@lap.plaza.stage)
+  if @phase is not :judging { @wait_at(@lap.plaza.stage) }
 }
 
 // The roots grow after a lap that was finished.
@@ -126,7 +165,7 @@ pub fn App.choose_stage(edit self, wanted: Int) {
 }
 
 fn App.wait_at(edit self, stage: Stage) {
-  proved require @records.has_reached(stage)
+  proved require @records.has_reached(stage) and @phase is not :judging
   claim @is_ready_on(stage)
 
   (@lap, @phase) = (Lap(Plaza(stage)), :ready)

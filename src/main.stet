@@ -17,21 +17,46 @@ data Options is cli.Cli {}
 // How long the program has to finish after a signal such as SIGTERM.
 const time_to_stop = 5s
 
-// `saved` is the records as they were when they were last loaded or saved.
+// `saved` is the times that are known to be in the file.
 type State { app: App, saved: Records, warning: Text = "" }
 
-fn State.save_changes(edit self) {
-  if @app.records == @saved { return }
-  record_file.save(@app.records)
-  (@saved, @warning) = (@app.records, "")
+// Returns none if there's nothing new to save.
+fn State.unsaved_times(self) -> Records? {
+  times = @app.times_to_save()
+  if times == @saved { none } else { times }
+}
+
+// Returns the times that the file held just before. They're read even if nothing needs saving, or
+// if the save fails.
+fn State.try_to_save(edit self) -> Records {
+  var found: Records? = none
+  if @unsaved_times() is some(times) {
+    {
+      record_file.save_and_read(times, edit found)
+      @saved = times
+    } catch e {
+      @warning = "Your times aren't saved: {e}"
+    }
+  }
+
+  found else record_file.load()
+}
+
+fn State.save_and_judge(edit self) {
+  found = @try_to_save() catch e {
+    (@saved, @warning) = (Records.new(), "Your times aren't saved: {e}")
+    Records.new()
+  }
+
+  @app.judge(found)
+  @saved.merge(found)
+  if @unsaved_times() is none { @warning = "" }
 }
 
 // This runs once after each finish, since a wait for the disk would freeze a lap. A save that fails
 // is tried again after the next finish, and on the way out.
 fn autosave(edit state: State) {
-  if state.app.phase is :finished(_) and ui.after("save", 0s) {
-    state.save_changes() catch e { state.warning = "Your times aren't saved: {e}" }
-  }
+  if state.app.phase is :judging and ui.after("save", 0s) { state.save_and_judge() }
 }
 
 // Takes over the terminal, runs the view until it ends, and then puts the terminal back.
@@ -62,7 +87,10 @@ fn main() -> u8 {
     return io.report(1, "plaza: can't use the terminal: {e}")
   }
 
-  state.save_changes() catch e { return io.report(1, "plaza: can't save the best times: {e}") }
+  if state.unsaved_times() is some(times) {
+    record_file.save(times) catch e { return io.report(1, "plaza: can't save the best times: {e}") }
+  }
+
   match ending {
     :quit => 0
     :interrupted => 130  // as a shell reports Ctrl-C

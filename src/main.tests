@@ -227,3 +227,60 @@ test "whoever set the best time, and whether or not it can save, no screen gives
   expect finish.exit_code == if is_unsaved { 1 } else { 0 }
   expect record_file.load().best_ticks.get(1) == if is_unsaved { to_beat } else { some(best) }
 }
+
+test "a slower lap warns of a damaged file too, and the times are saved again once it's gone" {
+  run_as_written()
+  save_elsewhere([(1, 2000)])
+  var state = at_finish(lead_ms: 120)
+  io.save(record_file.path(), "shopping list")
+  state.save_and_judge()
+  expect state.app.phase == :finished(:behind(236)) and state.warning.contains("aren't saved")
+  expect io.read_text(record_file.path()) == "shopping list"
+
+  io.remove(record_file.path())
+  ride_stage_1(edit state.app, lead_ms: 120)
+  state.save_and_judge()
+  expect state.warning.is_empty() and record_file.load().best_ticks.get(1) == 2000
+}
+
+test "a lap that isn't judged yet when the player quits is still to be saved" {
+  run_as_written()
+  state = at_finish(lead_ms: 120)
+  expect state.unsaved_times() is some(times) and times.best_ticks.get(1) == 2236
+}
+
+test "of copies that finish together, just one is told that the fastest time is its own best" {
+  run_as_written()
+  save_elsewhere([(1, 9000)])
+  copies = [120, 60, 120].map(lead_ms => at_finish(lead_ms))
+  simulate(only: [], () => {
+    phases = tasks.map(copies, waiting => {
+      var state = copy waiting
+      state.save_and_judge()
+      state.app.phase
+    })
+
+    expect [phases[0], phases[2]].count(phase => phase is :finished(:ahead(_))) == 1
+    expect phases.count(phase => phase == :finished(:behind(0))) == 1
+  })
+
+  expect record_file.load().best_ticks.get(1) == 2236
+}
+
+// A copy that started on the file as it is now, and has just crossed the line on stage 1.
+fn at_finish(lead_ms: Int) -> State {
+  saved = record_file.load()
+  var state = State { app: App(saved), saved }
+  ride_stage_1(edit state.app, lead_ms)
+  state
+}
+
+fn ride_stage_1(edit game: App, lead_ms: Int) {
+  game.restart()
+  game.choose_stage(1)
+  game.go()
+  while game.phase is :riding {
+    game.make_move(pump(game.lap, lead_ms))
+    game.tick()
+  }
+}

@@ -22,6 +22,13 @@ pub fn load() -> Records {
 
 // Adds these times to those in the file, which another copy of the game may have changed.
 pub fn save(ours: Records) {
+  var found: Records? = none
+  save_and_read(ours, edit found)
+}
+
+// Also sets `found` to the times that were there before. No other copy can save in between. If the
+// save fails after reading them, they're still set.
+pub fn save_and_read(ours: Records, edit found: Records?) {
   io.make_private_folders(folder())
   io.update(path(), wait: wait_for_turn, contents => {
     var all = if contents is some(bytes) {
@@ -30,6 +37,7 @@ pub fn save(ours: Records) {
       Records.new()
     }
 
+    found = copy all
     all.merge(ours)
     json.encode(all).into_bytes()
   })

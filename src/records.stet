@@ -50,7 +50,7 @@ pub fn Records.merge(edit self, other: Records) {
   for stage, ticks in other.best_ticks { _ = @add(stage, ticks) }
 }
 
-spec fn faster(a: Ticks?, b: Ticks?) -> Ticks? {
+pub spec fn faster(a: Ticks?, b: Ticks?) -> Ticks? {
   if a is some(first) and b is some(second) { min(first, second) } else { a else b }
 }
 

@@ -29,7 +29,7 @@ pub fn show(edit app: App) {
   }
 
   header(app)
-  if app.phase is :finished(_) | :stalled {
+  if app.phase is :judging | :finished(_) | :stalled {
     results(app)
   } else {
     ui.canvas((edit frame) => scene.draw(edit frame, app.lap.plaza, app.lap.skater))
@@ -67,6 +67,7 @@ fn handle_keys(edit app: App) {
       if ui.is_pressed(:char('p'), help: "carry on") or ui.is_pressed(:enter) { app.go() }
       if ui.is_pressed(:char('r'), help: "restart") { app.restart() }
     }
+    :judging => {}
     :finished(_) => {
       if ui.is_pressed(:enter, help: "let the roots grow") { app.next_lap() }
       if ui.is_pressed(:char('r'), help: "ride this stage again") { app.restart() }
@@ -104,6 +105,7 @@ fn status(app: App) {
     :ready => ui.label("No pushing! Stand up (↑) in each hollow, and crouch (↓) over each crest.")
     :riding => riding_status(app.lap)
     :paused => ui.label("Paused.")
+    :judging => ui.label("Across in {seconds(app.lap.ticks)}.", style: good)
     :finished(verdict) =>
       ui.label("Across in {seconds(app.lap.ticks)}. {verdict_text(verdict)}", style: good)
     :stalled => ui.label("Stalled.", style: bad)

@@ -31,8 +31,15 @@ fn Game.wait(edit self, time: Duration) {
   }
 }
 
-// Rolls in and pumps by the arrow keys until the lap is over.
+// Rides a lap, and has it judged as it would be with no other copy running.
 fn Game.ride(edit self, lead_ms: Int = 120) {
+  @ride_to_end(lead_ms)
+  @app.judge(records.Records.new())
+  @press("")
+}
+
+// Rolls in and pumps by the arrow keys until the lap is over.
+fn Game.ride_to_end(edit self, lead_ms: Int = 120) {
   @press("\r")
   while @app.phase is :riding {
     @press(if pump(@app.lap, lead_ms) is :stand { up } else { down })
@@ -130,6 +137,21 @@ test "a lap can be finished from the keyboard" {
   var game = Game()
   game.ride()
   expect game.screen.contains("Across in 2")
+}
+
+test "a lap gets no verdict until it's judged, and then the stages that were found can be chosen" {
+  var game = Game()
+  game.ride_to_end()
+  game.press("\rr")
+  expect game.screen.contains("Across in 2") and not game.screen.contains("That")
+  var found = records.Records.new()
+  _ = found.add(5, 2100)
+  game.app.judge(found)
+  game.press("")
+  game.press("r" + right.repeat(4))
+  expect game.screen.contains("Stage 5 of 6   Best 21.00 s")
+  game.press(right + right)
+  expect game.screen.contains("Stage 6 of 6   No time yet")
 }
 
 test "after a finish, Enter lets the roots grow, and r keeps them as they were" {
@@ -273,6 +295,7 @@ test "any keys can be pressed on any screen, and the best times are kept" (
   for (key, wait) in steps.first_items(30) {
     game.press(keys[key % keys.size])
     for _ in 0..wait { game.app.tick() }
+    game.app.judge(records.Records.new())
   }
 
   expect game.app.records.best_ticks.get(2) == 1
