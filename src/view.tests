@@ -93,6 +93,45 @@ test "the header shows the rider's speed, and the results show the highest" {
   expect game.screen.contains("at most {kmh(top)} km/h")
 }
 
+// Stage 12 of 12 has no time yet.
+fn rolling_in_on_stage_12(columns: Int) -> Game {
+  var times = records.Records.new()
+  _ = times.add(11, 3000)
+  var game = Game((columns, 24))
+  game.app = App(times)
+  game.press("")
+  game.press("\r")
+  game.wait(1180ms)
+  game
+}
+
+// The items are at least two spaces apart.
+fn Game.header_items(self) -> List<Text> {
+  @screen.lines()[0]
+    .split_text("  ")
+    .map(item => "{item.trim()}")
+    .filter(item => not item.is_empty())
+}
+
+test "a narrow header leaves out the title, then the best time, then the stage" {
+  (columns, items) = each(
+    (80, "Buckled Plaza, Stage 12 of 12, No time yet, 15.8 km/h, 1.18 s"),
+    (60, "Stage 12 of 12, No time yet, 15.8 km/h, 1.18 s"),
+    (50, "Stage 12 of 12, No time yet, 15.8 km/h, 1.18 s"),
+    (40, "Stage 12 of 12, 15.8 km/h, 1.18 s"),
+    (24, "15.8 km/h, 1.18 s"),
+  )
+  expect rolling_in_on_stage_12(columns).header_items().join(", ") == items
+}
+
+test "the advice for rolling back fits in 80 columns" {
+  var game = Game()
+  game.press("\r")
+  while game.app.lap.skater.speed() >= 0 { game.app.tick() }
+  game.press("")
+  expect game.screen.contains("Rolling back!") and game.screen.contains("or restart (r).")
+}
+
 test "a rider who's put back after a hop is told why" {
   var game = Game()
   game.ride()
