@@ -124,6 +124,84 @@ test "a narrow header leaves out the title, then the best time, then the stage" 
   expect rolling_in_on_stage_12(columns).header_items().join(", ") == items
 }
 
+// Rocks in a hollow, too slowly to leave it, until the clock reads `ticks`.
+fn Game.dawdle_until(edit self, ticks: Int) {
+  while @app.phase is :riding and @app.lap.ticks < ticks {
+    is_slow = @app.lap.skater.energy(@app.lap.plaza) < 5 * meter * meter
+    if is_slow { @app.make_move(pump(@app.lap)) }
+    @app.tick()
+  }
+
+  expect @app.phase == :riding
+  @press("")
+}
+
+// Rolls in on this stage, whose best time this is.
+fn rolling_in_on(stage: plaza.Stage, best: records.Ticks) -> Game {
+  var times = records.Records.new()
+  _ = times.add(stage, best)
+  var game = Game()
+  game.app = App(times)
+  game.app.choose_stage(stage)
+  game.press("")
+  game.press("\r")
+  game
+}
+
+// The longest time that the file can hold.
+const slowest = 1 << 56
+
+test "at any width from 24 up, the header has as many whole items as fit" {
+  (stage, best) = each((1, 999), (12, 12_345), (plaza.last_stage, slowest))
+  var game = rolling_in_on(stage, best)
+  game.dawdle_until(each(0, 118, 1000, 100_000))
+  title = "Buckled Plaza"
+  stages = "Stage {stage} of {game.app.records.newest_stage()}"
+  record = "Best {seconds(best)}"
+  gauges: List<Text> = ["{kmh(game.app.lap.skater.speed())} km/h", seconds(game.app.lap.ticks)]
+  choices: List<List<Text>> = [[title, stages, record], [stages, record], [stages], []]
+
+  // Items are three columns apart, and the gauges have room for "10.0 km/h" and "10.00 s".
+  gauges_width = max(gauges[0].size, 9) + 3 + max(gauges[1].size, 7)
+  for columns in 24..=100 {
+    game.session.resize((columns, 10))
+    game.press("")
+    shown = choices.first_where(items => items.sum(item => item.size + 3) + gauges_width <= columns)
+      else panic("the gauges don't fit")
+    expect game.header_items() == shown + gauges
+  }
+}
+
+fn Game.expect_whole_lines(self) {
+  expect @screen.lines().filter(line => line.contains("…")).is_empty()
+}
+
+test "at 80 columns, nothing that's said before, during or after a lap is cut short" {
+  var game = rolling_in_on(each(1, 2, plaza.last_stage), each(1, slowest))
+  for key in ["p", "r", "\r", " "] {
+    game.press(key)
+    game.expect_whole_lines()
+  }
+
+  // A slow lap meets each piece of advice, and ends in the longest verdict.
+  for ticks in 0..4000 by 50 {
+    game.dawdle_until(ticks)
+    game.expect_whole_lines()
+  }
+
+  game.dawdle_until(100_000)
+  is_stalling = each(false, true)
+  while game.app.phase is :riding {
+    game.app.make_move(if is_stalling { :crouch } else { pump(game.app.lap) })
+    game.app.tick()
+  }
+
+  game.app.judge(records.Records.new())
+  game.press("")
+  game.expect_whole_lines()
+  expect game.screen.contains(if is_stalling { "Stalled" } else { "That's" })
+}
+
 test "the advice for rolling back fits in 80 columns" {
   var game = Game()
   game.press("\r")
