@@ -54,6 +54,8 @@
   first reached. A board in the air there is credited with its height, but after a jump with no more
   than rolling there would have left it. So a landing, good or bad, counts for the hump that it's on.
   The hump that stalls a lap takes all the speed it was entered with.
+- At 24 columns or more, the speed and the clock are shown whole. A header that doesn't fit leaves out
+  the title, then the best time, then the stage. At 80 columns, no advice or result is cut short.
 - A gain that's too wide for its hump on the screen is left out of the trace's bottom row.
 - If the records can't be read, the game doesn't start, and leaves the file alone. If they can't be
   saved, it says so, tries again after each finish and at the end, and exits with 1 if that fails.

@@ -18,6 +18,8 @@ const frame_time = 1s * ticks_per_frame / ticks_per_second
 // How long a landing is reported for.
 const landing_ticks = 3 * ticks_per_second / 2
 
+const header_gap = 3
+
 const good = Style { color: :green, bold: true }
 const bad = Style { color: :red, bold: true }
 
@@ -80,22 +82,31 @@ fn handle_keys(edit app: App) {
   if ui.is_pressed(:char('q'), help: "quit") { ui.quit() }
 }
 
+// The speed and the clock are always shown. The other items are left out whole until the rest fit.
 fn header(app: App) {
-  ui.row(gap: 3, () => {
-    ui.label("Buckled Plaza", style: Style { bold: true })
-    stage = app.lap.plaza.stage
-    ui.label("Stage {stage} of {app.records.newest_stage()}")
-    ui.label(
-      if app.records.best_ticks.get(stage) is some(best) {
-        "Best {seconds(best)}"
-      } else {
-        "No time yet"
-      }
-    )
-    ui.spacer()
-    ui.label("{kmh(app.lap.skater.speed())} km/h".pad_start(9), style: Style { bold: true })
-    ui.label(seconds(app.lap.ticks).pad_start(7), style: Style { bold: true })
-  })
+  bold = Style { bold: true }
+  title = "Buckled Plaza"
+  stage = "Stage {app.lap.plaza.stage} of {app.records.newest_stage()}"
+  best = if app.records.best_ticks.get(app.lap.plaza.stage) is some(ticks) {
+    "Best {seconds(ticks)}"
+  } else {
+    "No time yet"
+  }
+
+  speed = "{kmh(app.lap.skater.speed())} km/h".pad_start(9)
+  clock = seconds(app.lap.ticks).pad_start(7)
+  ui.with_size(height: :fixed(1), (columns, _) => ui.row(gap: header_gap, () => {
+    if fits([title, stage, best, speed, clock], columns) { ui.label(title, style: bold) }
+    if fits([stage, speed, clock], columns) { ui.label(stage) }
+    if fits([stage, best, speed, clock], columns) { ui.label(best) }
+    ui.label(speed, style: bold, align: :right, width: :fill)
+    ui.label(clock, style: bold)
+  }))
+}
+
+// The header's items are ASCII, so a byte is a column.
+fn fits(items: [Str], columns: Size) -> Bool {
+  items.sum(item => item.size) + header_gap * (items.size - 1) <= columns
 }
 
 fn status(app: App) {
@@ -161,7 +172,7 @@ fn riding_status(current: Lap) {
   if current.last_landing is some((landing, tick)) and current.ticks - tick < landing_ticks {
     ui.label(landing_report(landing), style: if landing.slope is :downward { good } else { bad })
   } else if current.skater.speed() < 0 {
-    ui.label("Rolling back! Stand up through the hollow and crouch as you turn, or restart (r).")
+    ui.label("Rolling back! Stand up in the hollow and crouch as you turn, or restart (r).")
   } else if current.skater.stance is :crouched {
     ui.label("Crouched. Stand up in the next hollow, or jump for the back of a hump.")
   } else {

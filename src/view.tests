@@ -177,7 +177,8 @@ fn Game.expect_whole_lines(self) {
 }
 
 test "at 80 columns, nothing that's said before, during or after a lap is cut short" {
-  var game = rolling_in_on(each(1, 2, plaza.last_stage), each(1, slowest))
+  stage = each(1, 2, plaza.last_stage)
+  var game = rolling_in_on(stage, each(1, slowest))
   for key in ["p", "r", "\r", " "] {
     game.press(key)
     game.expect_whole_lines()
@@ -189,7 +190,8 @@ test "at 80 columns, nothing that's said before, during or after a lap is cut sh
     game.expect_whole_lines()
   }
 
-  game.dawdle_until(100_000)
+  // On the last stage this rider is too slow to pump out of the first hollow, so it begins again.
+  if stage == plaza.last_stage { game.press("r\r") } else { game.dawdle_until(100_000) }
   is_stalling = each(false, true)
   while game.app.phase is :riding {
     game.app.make_move(if is_stalling { :crouch } else { pump(game.app.lap) })
