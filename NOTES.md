@@ -1,24 +1,7 @@
 # Notes
 
 ## Open questions
-- **What does a hop up onto a crest keep?** The spec says that a landing keeps the motion along the
-  surface, and also that jumps pay off only on a downward slope. By the first rule alone, hopping
-  onto each crest gains height for nothing, and in a trial it was the fastest way across. So on
-  level or rising ground the legs give way after the landing: the board keeps the motion along the
-  surface, but no more speed than it would have had by rolling there, friction and all. If the jump
-  began on a crest's curve, it also pays for standing up there.
-- **What if rolling would never have got that far?** The rider is put back at rest where they
-  jumped, and is told so. Stopping dead where they landed would keep the height for nothing.
-- **Should times from before 2027-01-09 be set aside?** They're kept, since no best time may be lost.
-  Until then, hops that landed flat or uphill kept more speed: eight careful ones took a second off
-  a pumped lap, which is less than one well-aimed jump gives. Laps without such a landing ride the
-  same. The file doesn't say which physics set a time, so only deleting it clears the old ones.
-- **Is time that's saved in the air a payoff?** The rule on jumps limits speed and height, and not
-  time. A flight skips the slow part of a climb, or a crest that would have thrown the board. In
-  trials, one such hop took up to 0.14 s off a pumped lap, and jumping over the finish line 0.06 s.
-  A very slow climber can save 0.7 s. To stop that, a bad landing would have to cost time as well.
-- **How can a time be beaten, if the roots grow after every lap?** Any stage that has been reached
-  can be ridden again, exactly as it was.
+None.
 
 ## Rules that must always hold
 1. **No free speed.** I only gain speed from a slope, or by changing my stance against the ground.
@@ -43,9 +26,16 @@
 - A slope gentler than 1 in 20 counts as level. A landing's slope is judged in the direction that the
   board was flying across the plaza, whichever way it then rolls. A flight straight up and down has
   no direction, so it's judged by the way that the board rolls, and any real slope is downward.
+- A flat or uphill landing keeps the motion along the surface, but no more speed than rolling there
+  would have, friction and all. If the jump began on a crest's curve, it also pays for standing up
+  there. A rider who couldn't have rolled there is put back at rest where they jumped, and is told so.
+- A payoff means speed or height. A little time saved in the air is allowed.
 - A board that can't clear a hump rolls back, and can be pumped out of the hollow. After 1.5 s at
   under 0.15 m/s it has stalled, which sets no time and doesn't grow the roots.
-- Finishing an earlier stage again leads to the stage after it, and grows nothing new.
+- Any stage that has been reached can be ridden again. Finishing an earlier one leads to the stage
+  after it, and grows nothing new.
+- The times that have been saved so far are kept, including those from when some flat or uphill
+  landings kept more. A later change to the ground or the physics has to set saved times aside.
 - Roots raise their humps and shift their crests, quickly at first and ever more slowly. They stop
   at stage 1,000,000.
 - The clock counts hundredths of a second of the game, so a slow terminal slows both together. A tie

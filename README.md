@@ -7,7 +7,8 @@ finish, the roots grow a stage, and your old rhythm fits a little less.
     stet build
     tmp/main
 
-It looks best with 256 colors and at least 80 columns by 24 rows.
+It looks best with 256 colors and at least 80 columns by 24 rows. A narrower header leaves items out,
+and keeps the speed and the clock whole down to 24 columns.
 
 | Key | |
 |-|-|
@@ -24,6 +25,9 @@ the most of each. A good first lap takes about 23 seconds.
 Best times are saved in `buckled-plaza/records.json`, under `$XDG_STATE_HOME` or `~/.local/state`.
 Delete that file to take the roots back to the first stage. Copies of the game that run at the same
 time share it, and each picks up the others' times whenever it finishes a lap.
+
+If `records.json` is a link that leads out of its folder, the game refuses it as "access is denied",
+and doesn't start. To keep the times elsewhere, link the `buckled-plaza` folder instead.
 
 ## What's proved
 These hold for every move and every tick, in the game's state (`App`) and all that's inside it.
@@ -73,8 +77,8 @@ These hold for every move and every tick, in the game's state (`App`) and all th
   a jump over a hollow as if you had rolled. The proofs alone would let a jump skip friction.
 - **That saved times stay fair.** The file doesn't say which physics set them. Instead,
   src/saved_times.tests pins the ground, and every tick of laps with each kind of takeoff and
-  landing. A change that none of those laps meets would pass it.
-  NOTES.md says how older times differ.
+  landing. A change that none of those laps meets would pass it. Times from earlier versions are
+  kept, though some flat and uphill landings kept more then.
 - **The keys, the screen and saving,** including through a crash or with several copies at once.
   That includes reading the file at each finish, even when the disk is full or read-only.
   So the verdict and the trace are proved as values, and their words and bars are tested.

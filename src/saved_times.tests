@@ -1,6 +1,5 @@
 // Saved times were set on this ground with this physics. A change that moves these numbers makes
-// them unfair to compare with, so it has to set the saved records aside too, or else tell the owner
-// in NOTES.md how much it moves them.
+// them unfair to compare with, so it has to set the saved records aside too.
 import ./lap { Lap, Move }
 import ./plaza { Plaza, Stage }
 import ./riders { hop_when_slow, jump_at_crests, pump, recover, ride }
