@@ -54,5 +54,5 @@ None.
   times that it found there, and offers the stages that they reach.
 - If the file can't be read at a finish, the lap is judged by the times that this copy knows, and the
   file is left alone. Those times then count as not saved, whether or not the lap beat one.
-- A lap never waits for the disk while it's being ridden. Its results are shown at once, but its
-  verdict, and the keys that begin another lap, wait for the file.
+- A lap never waits for the disk while it's being ridden. The results do, and if another copy is
+  holding the file, that can take 2 s.

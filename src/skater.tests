@@ -279,11 +279,11 @@ test "a hop toward the start, up the far side of a hump, lands uphill" {
 
 test "a hop straight up lands downward, on either side of a hump, and rolls down it" {
   place = Plaza(1)
-  (x, direction, speed) = each((12_540 * centimeter, -1, "3.1"), (13_040 * centimeter, 1, "3.1"))
+  (x, direction) = each((12_540 * centimeter, -1), (13_040 * centimeter, 1))
   var skater = rolling_at(x, 0, :crouched)
   skater.jump(place)
   expect skater.fly(place).slope == :downward
-  expect skater.x() == x and skater.speed().sign() == direction and kmh(skater.speed()) == speed
+  expect skater.x() == x and skater.speed().sign() == direction and kmh(skater.speed()) == "3.1"
 }
 
 fn is_thrown_by_first_crest(speed: Speed, stance: Stance) -> Bool {
