@@ -15,6 +15,10 @@ None.
    replaced by a slower one. I'm never told that a lap is my best when a time as fast was already
    saved for that stage, in a file that can be read.
 7. **The trace names the humps that really gave and took the most.**
+8. **A ghost is the very lap that set that stage's best time.** A time is never paired with another
+   lap's ghost, with several copies, a failed save or a crash.
+9. **The fourteen differences add up to exactly the verdict's margin.**
+10. **A ghost, shown or hidden, never changes how my lap rides.**
 
 ## Other rules
 - A lap begins at rest and crouched, on a ramp 1.35 m high. That slope is the only speed given.
@@ -35,7 +39,8 @@ None.
 - Any stage that has been reached can be ridden again. Finishing an earlier one leads to the stage
   after it, and grows nothing new.
 - The times that have been saved so far are kept, including those from when some flat or uphill
-  landings kept more. A later change to the ground or the physics has to set saved times aside.
+  landings kept more. A later change to the ground or the physics has to set saved times and
+  their ghosts aside.
 - Roots raise their humps and shift their crests, quickly at first and ever more slowly. They stop
   at stage 1,000,000.
 - The clock counts hundredths of a second of the game, so a slow terminal slows both together. A tie
@@ -56,3 +61,27 @@ None.
   file is left alone. Those times then count as not saved, whether or not the lap beat one.
 - A lap never waits for the disk while it's being ridden. The results do, and if another copy is
   holding the file, that can take 2 s.
+
+## Other rules, for the ghost
+- Only a lap that sets a best time leaves a ghost. A tie, a slower lap, a stall and an abandoned lap
+  leave none and replace none. A faster time that has no ghost leaves the stage without one.
+- A ghost is saved in one piece with its time, so the rules for saving times cover it. Of equal times,
+  the one that was saved first stands, with its ghost or its lack of one.
+- A saved ghost that can't be understood, or doesn't cross its stage in exactly its time, counts as
+  missing, and the time is kept. Before a lap, the game says if the best time has no ghost.
+- The ghost rides on my clock, with the place, height and crouch that its lap had then. It waits at
+  the finish just as it crossed the line, even in the air. It's drawn behind me.
+- If none of the ghost is in the picture, a mark says on which side it is. On a low screen that can be
+  above or below.
+- The key g works before a lap, while riding and while paused, even on a stage with no ghost, and lasts
+  until I quit. It hides only the figure and its mark, and none of the words.
+- A hump is crossed when the hollow after it is first reached, on the ground or in the air, and hump 14
+  at the finish. Rolling back or being put back rewrites nothing. The gap at the latest crossing has a
+  line of its own, which stays while paused.
+- A hump's time runs from the crossing before it, or from the start for hump 1. The results give mine
+  minus the ghost's, and name the humps that won and lost the most, or the earliest of equal ones.
+- The results compare me with the lap that the verdict was judged against, which may not be the one
+  that I raced. If that lap has no ghost, or mine stalled, there are no time results.
+- At 80 by 24, the results show all fourteen differences. On a smaller screen, the time results get
+  only the rows that the other results can spare, and a number that doesn't fit is left out whole.
+- With ordinary ghosts on 1,000 stages, starting and finishing each take under half a second.
