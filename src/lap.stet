@@ -12,6 +12,9 @@ const stall_ticks = 3 * ticks_per_second / 2
 // These are all that a player can do. There's no push.
 pub type Move = crouch | stand | jump
 
+// `tick` is what the clock read when the move was made.
+pub data TimedMove { tick: Size, move: Move }
+
 pub type Outcome = finished | stalled
 
 pub type Lap {
@@ -22,6 +25,10 @@ pub type Lap {
   pub readonly speed_trace: Trace = Trace.new(),
   // With the tick at which it happened.
   pub readonly last_landing: (Landing, Size)? = none,
+  // Each move that changed anything, which is all that it takes to ride this lap again.
+  pub readonly moves: List<TimedMove> = [],
+  // The tick at which each hump so far was crossed.
+  pub readonly crossings: List<Size> = [],
   crawling_ticks: Size = 0,
 }
   claim (@outcome == some(:finished)) == (@skater.x() >= plaza.finish)
@@ -34,6 +41,13 @@ pub type Lap {
     some(:stalled) => @speed_trace.hollows.size <= @plaza.humps.size + 1
   }
 
+  // The last hump is crossed just as the lap finishes.
+  claim if @outcome == some(:finished) {
+    @crossings.size == @plaza.humps.size and @crossings.last() == @ticks
+  } else {
+    @crossings.size < @plaza.humps.size
+  }
+
 // All that can happen to a lap. **The ground never moves,** the board only moves as the clock runs,
 // and its speed only changes by the rules of a tick or of a jump.
 pub spec fn is_fair_change(before: Lap, after: Lap) -> Bool {
@@ -41,12 +55,13 @@ pub spec fn is_fair_change(before: Lap, after: Lap) -> Bool {
   if before.outcome is not none { return after == before }
   (place, was, now) = (before.plaza, before.skater, after.skater)
   if after.ticks == before.ticks + 1 {
-    return is_fair_tick(place, was, now) and is_traced(before, after)
+    return is_fair_tick(place, was, now) and is_traced(before, after) and is_timed(before, after)
   }
 
   after.ticks == before.ticks
     and after.outcome is none
     and after.speed_trace == before.speed_trace
+    and after.crossings == before.crossings
     and (now.motion == was.motion and now.depth == was.depth or is_fair_jump(place, was, now))
 }
 
@@ -63,6 +78,15 @@ spec fn is_traced(before: Lap, after: Lap) -> Bool {
     and adds_hollows(was.hollows, now.hollows[..now.hollows.size - 1], after.plaza, motion)
 }
 
+// A hump is crossed at the tick that first reaches the hollow after it, and that's never rewritten.
+spec fn is_timed(before: Lap, after: Lap) -> Bool {
+  (was, now, humps, x) = (before.crossings, after.crossings, after.plaza.humps, after.skater.x())
+  was.is_prefix_of(now)
+    and now.size <= humps.size
+    and (now.size == humps.size or x < humps[now.size].to)
+    and every i in was.size..now.size { now[i] == after.ticks and x >= humps[i].to }
+}
+
 // Nothing is left over from an earlier lap.
 pub spec fn is_fresh(current: Lap) -> Bool {
   is_at_start(current.skater)
@@ -71,6 +95,8 @@ pub spec fn is_fresh(current: Lap) -> Bool {
     and current.speed_trace.speeds.is_empty()
     and current.speed_trace.hollows.is_empty()
     and current.last_landing is none
+    and current.moves.is_empty()
+    and current.crossings.is_empty()
     and current.crawling_ticks == 0
 }
 
@@ -93,12 +119,18 @@ pub fn Lap.make_move(edit self, move: Move) {
     @skater.motion == old @skater.motion and @skater.depth == old @skater.depth
   }
 
+  // A move is recorded, unless the lap is just as it would be without it.
+  claim self == old self or @moves == old @moves + [TimedMove { tick: @ticks, move }]
+
   if @outcome is not none { return }
+  before = @skater
   match move {
     :crouch => @skater.take_stance(:crouched)
     :stand => @skater.take_stance(:standing)
     :jump => @skater.jump(@plaza)
   }
+
+  if @skater != before { @moves.push(TimedMove { tick: @ticks, move }) }
 }
 
 pub fn Lap.tick(edit self) {
@@ -110,10 +142,16 @@ pub fn Lap.tick(edit self) {
     @ticks == old @ticks and @outcome == old @outcome
   }
 
+  claim @moves == old @moves
+
   if @outcome is not none { return }
   @ticks += 1
   if @skater.step(@plaza) is some(landing) { @last_landing = (landing, @ticks) }
   @speed_trace.record(@plaza, @skater)
+  while @plaza.humps.get(@crossings.size) is some(hump) and @skater.x() >= hump.to {
+    @crossings.push(@ticks)
+  }
+
   @crawling_ticks = if @skater.speed().abs() < crawl { @crawling_ticks + 1 } else { 0 }
   if @skater.x() >= plaza.finish {
     @outcome = :finished

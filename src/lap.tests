@@ -1,4 +1,4 @@
-import ./riders { pump, ride }
+import ./riders { Rider, pump, ride }
 import ./units { centimeter, meter }
 
 test "pumping in rhythm crosses the plaza, and better timing is faster" {
@@ -119,4 +119,26 @@ fn ticks_lost(ended: Lap) -> Int {
 
 fn replay(rhythm: [Move], stage: plaza.Stage) -> Lap {
   ride(Plaza(stage), current => rhythm.get(current.ticks) else :crouch)
+}
+
+test "a lap records its moves in order, and leaves out those that change nothing" {
+  var current = Lap(Plaza(1))
+  current.make_move(:crouch)
+  current.tick()
+  for move in [Move.jump, :jump, :stand, :crouch] { current.make_move(move) }
+  expect current.moves == [TimedMove { tick: 1, move: :jump }, TimedMove { tick: 1, move: :crouch }]
+}
+
+test "a hump is crossed when the hollow after it is first reached, even in the air" {
+  rider = each(Rider.all)
+  var places = List<Int>()
+  ended = ride(Plaza(1), current => {
+    places.push(current.skater.x())
+    rider.move(current)
+  })
+
+  places.push(ended.skater.x())
+  expect ended.ticks == rider.ticks
+  expect ended.crossings
+    == ended.plaza.humps.filter_map(hump => places.find_where(x => x >= hump.to))
 }

@@ -46,3 +46,20 @@ pub fn ride(place: Plaza, choose: fn(Lap) -> Move) -> Lap {
 
   current
 }
+
+// Four laps of stage 1, with their times.
+pub table Rider | ticks: Int {
+  good          | 2236
+  late          | 2336
+  jumping       | 2459
+  recovering    | 8971
+}
+
+pub fn Rider.move(self, current: Lap) -> Move {
+  match self {
+    :good => pump(current)
+    :late => pump(current, 60)
+    :jumping => jump_at_crests(current, 400)
+    :recovering => recover(current)
+  }
+}
