@@ -1,4 +1,5 @@
 // One ride across the plaza, against the clock.
+import json { Json }
 import ./plaza { Plaza }
 import ./skater { Landing, Skater, is_at_start, is_fair_jump, is_fair_tick, ticks_per_second }
 import ./speed_trace { Trace, adds_hollows, adds_speeds }
@@ -14,6 +15,8 @@ pub type Move = crouch | stand | jump
 
 // `tick` is what the clock read when the move was made.
 pub data TimedMove { tick: Size, move: Move }
+
+pub TimedMove is Json { is_saved = true }
 
 pub type Outcome = finished | stalled
 

@@ -1,0 +1,39 @@
+// A best lap, ridden again from its recorded moves.
+import json
+import ./lap { Lap, TimedMove }
+import ./plaza { Plaza }
+import ./skater { Skater }
+
+// A lap's moves, as they're saved. They aren't decoded until their stage is chosen, so many ghosts
+// are quick to load, and a damaged one can't make the times unreadable.
+pub type Recording = Frozen<json.RawJson>
+
+pub fn recording_of(finished: Lap) -> Recording { Frozen.of(json.encode_raw(finished.moves)) }
+
+// `lap` is the ride as it ended, and `path` has the rider at each tick of it.
+pub type Ghost { pub readonly lap: Lap, path: Frozen<List<Skater>> }
+  claim @lap.outcome == some(:finished)
+
+// Returns none unless the recording crosses this plaza in exactly this time.
+pub fn replay(recording: Recording, place: Plaza, ticks: Size) -> Ghost? {
+  claim if result is some(ghost) { ghost.lap.plaza == place and ghost.lap.ticks == ticks }
+
+  moves = json.decode_saved<List<TimedMove>>(recording.text()) catch _ { return none }
+  var current = Lap(place), next = 0
+  var path: List<Skater> = [current.skater]
+  while current.outcome is none and current.ticks < ticks {
+    while moves.get(next) is some(timed) and timed.tick == current.ticks {
+      current.make_move(timed.move)
+      next += 1
+    }
+
+    current.tick()
+    path.push(current.skater)
+  }
+
+  if current.outcome != some(:finished) or current.ticks != ticks { return none }
+  Ghost { lap: current, path: Frozen.of(path) }
+}
+
+// Once its lap is over, a ghost waits at the finish.
+pub fn Ghost.skater_at(self, ticks: Size) -> Skater { @path[min(ticks, @lap.ticks)] }
