@@ -1,7 +1,8 @@
 // The state of the game. This module knows nothing about the screen.
+import ./ghost { recording_of }
 import ./lap { Lap, Move, is_fair_change, is_fresh }
 import ./plaza { Plaza, Stage }
-import ./records { Records, Verdict, faster, is_verdict_on }
+import ./records { Records, Ticks, Verdict, faster, is_verdict_on, standing_ghost }
 
 // A lap that has crossed the line is `judging` until the file has been read, since another copy of
 // the game may have saved a faster time.
@@ -91,14 +92,30 @@ pub fn App.times_to_save(self) -> Records {
     result.best_ticks.get(stage) == faster(@records.best_ticks.get(stage), @new_time_on(stage))
   }
 
+  claim every stage: Stage {
+    result.ghosts.get(stage)
+      == if @is_new_best(stage, @records.best_ticks.get(stage)) {
+        some(recording_of(@lap))
+      } else {
+        @records.ghosts.get(stage)
+      }
+  }
+
   var times = copy @records
-  if @phase is :judging { _ = times.add(@lap.plaza.stage, @lap.ticks) }
+  if @phase is :judging {
+    _ = times.add(@lap.plaza.stage, @lap.ticks, recording_of(@lap))
+  }
+
   times
 }
 
 // Only a finish sets a time, and it counts on the stage that was ridden and no other.
 spec fn App.new_time_on(self, stage: Stage) -> Int? {
   if @phase is :judging and stage == @lap.plaza.stage { @lap.ticks } else { none }
+}
+
+spec fn App.is_new_best(self, stage: Stage, best: Ticks?) -> Bool {
+  @new_time_on(stage) is some(ticks) and (best is none or best is some(before) and ticks < before)
 }
 
 // `found` is what the file held just before this lap was saved.
@@ -128,9 +145,22 @@ pub fn App.judge(edit self, found: Records) {
     }
   }
 
+  // **Each time keeps its own lap's ghost.** This lap leaves one only if it beats both bests.
+  claim if old @phase is :judging {
+    every stage: Stage {
+      best = faster((old @records).best_ticks.get(stage), found.best_ticks.get(stage))
+      @records.ghosts.get(stage)
+        == if (old self).is_new_best(stage, best) {
+          some(recording_of(@lap))
+        } else {
+          standing_ghost(old @records, found, stage)
+        }
+    }
+  }
+
   if @phase is not :judging { return }
   @records.merge(found)
-  @phase = :finished(@records.add(@lap.plaza.stage, @lap.ticks))
+  @phase = :finished(@records.add(@lap.plaza.stage, @lap.ticks, recording_of(@lap)))
 }
 
 // Goes back to the top of the ramp, on the same stage.

@@ -20,10 +20,10 @@ const time_to_stop = 5s
 // `saved` is the times that are known to be in the file.
 type State { app: App, saved: Records, warning: Text = "" }
 
-// Returns none if there's nothing new to save.
+// Returns none if there's nothing new to save. A new ghost always comes with a new time.
 fn State.unsaved_times(self) -> Records? {
   times = @app.times_to_save()
-  if times == @saved { none } else { times }
+  if times.best_ticks == @saved.best_ticks { none } else { times }
 }
 
 // Returns the times that the file held just before. They're read even if nothing needs saving, or

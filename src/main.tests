@@ -5,6 +5,7 @@ import system { FakeDisk, FakeEnv, FakeLog, FakeStdin, FakeStdout }
 import tasks
 import unix { FakeTerminal }
 import extra/tui
+import ./ghost { recording_of }
 import ./lap { Lap, Move }
 import ./plaza { Plaza }
 import ./riders { pump, ride }
@@ -71,6 +72,7 @@ test "a best time is saved, and the next run begins on the grown plaza" {
   _ = main()
   expect record_file.load().best_ticks.get(1) is some(ticks) and 2200 < ticks < 2300
   expect App(record_file.load()).lap.plaza.stage == 2
+  expect record_file.load().ghosts.keys() == [1]
 }
 
 test "each best time is saved as soon as it's set" {
@@ -247,6 +249,7 @@ test "a lap that isn't judged yet when the player quits is still to be saved" {
   run_as_written()
   state = at_finish(lead_ms: 120)
   expect state.unsaved_times() is some(times) and times.best_ticks.get(1) == 2236
+  expect state.unsaved_times()?.ghosts.get(1) == recording_of(state.app.lap)
 }
 
 test "of copies that finish together, just one is told that the fastest time is its own best" {

@@ -1,4 +1,5 @@
-// Keeps the best times between runs. They also say how far the roots have grown.
+// Keeps the best times and their ghosts between runs. The times also say how far the roots have
+// grown.
 import io
 import json
 import settings
@@ -31,14 +32,11 @@ pub fn save(ours: Records) {
 pub fn save_and_read(ours: Records, edit found: Records?) {
   io.make_private_folders(folder())
   io.update(path(), wait: wait_for_turn, contents => {
-    var all = if contents is some(bytes) {
-      json.decode_saved<Records>(bytes)
-    } else {
-      Records.new()
-    }
+    saved = if contents is some(bytes) { json.decode_saved<Records>(bytes) } else { Records.new() }
 
-    found = copy all
-    all.merge(ours)
+    var all = copy ours
+    all.merge(saved)
+    found = saved
     json.encode(all).into_bytes()
   })
 }

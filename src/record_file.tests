@@ -1,19 +1,32 @@
 import sim
 import system { FakeDisk, FakeEnv, FakeLog }
 import tasks
+import ./ghost { Recording }
+import ./lap { TimedMove }
+import ./plaza { Stage }
+import ./records { Ticks }
 
 with Env = FakeEnv { vars: Map.of_pairs([("XDG_STATE_HOME", "/state")]), arguments: [] },
   Fs, Disk, FileInfo, FileControl = FakeDisk.new(),
   Log = FakeLog.new()
 
+// The file doesn't look inside a recording, so any JSON can stand for one.
+fn named(name: Str) -> Recording { Frozen.of(json.encode_raw("{name}")) }
+
+// Each time has a ghost of its own.
 fn records_of(times: [(Int, Int)]) -> Records {
   var result = Records.new()
-  for (stage, ticks) in times { _ = result.add(stage, ticks) }
+  for (stage, ticks) in times { _ = result.add(stage, ticks, named("{ticks} on {stage}")) }
   result
 }
 
-test "what's saved is loaded" (saved: Records) {
+test "what's saved is loaded" (laps: Map<Stage, (Ticks, List<TimedMove>?)>) {
   run_as_written()
+  var saved = Records.new()
+  for stage, (ticks, moves) in laps {
+    _ = saved.add(stage, ticks, moves.map(each => Frozen.of(json.encode_raw(each))))
+  }
+
   expect load() == Records.new()
   save(saved)
   expect load() == saved
@@ -28,6 +41,19 @@ test "copies that save at the same time keep the faster time on each stage" {
   ]
   _ = tasks.map(copies, ours => save(ours))
   expect load() == records_of([(1, 2200), (2, 2100), (3, 2000)])
+}
+
+test "a ghost goes with the faster time, and of equal times the one that was saved first stands" {
+  run_as_written()
+  first_ghost = each(none, some(named("first")))
+  second_ghost = each(none, some(named("second")))
+  second_ticks = each(2199, 2200, 2201)
+  var first = Records.new(), second = Records.new()
+  _ = first.add(1, 2200, first_ghost)
+  _ = second.add(1, second_ticks, second_ghost)
+  save(first)
+  save(second)
+  expect load() == if second_ticks < 2200 { second } else { first }
 }
 
 test "a crash or a failing disk during a save leaves the old times or the new ones" {
@@ -62,5 +88,6 @@ test "a file that the game really wrote is read, with the stage that it reached"
   run_as_written()
   io.make_private_folders(folder())
   io.save(path(), `{"best_ticks":[[1,2243]]}`)
-  expect load() == records_of([(1, 2243)]) and load().newest_stage() == 2
+  expect load().best_ticks == Map.of_pairs([(1, 2243)]) and load().ghosts.is_empty()
+  expect load().newest_stage() == 2
 }

@@ -1,10 +1,15 @@
-// The best time on each stage. Times on different stages are never compared.
+// The best time on each stage, and its ghost. Times on different stages are never compared.
 import json { Json }
+import ./ghost { Recording }
 import ./plaza { Stage }
 
 pub type Ticks = Int where 1 <= it <= 1 << 56
 
-pub type Records { pub readonly best_ticks: Map<Stage, Ticks> }
+pub type Records {
+  pub readonly best_ticks: Map<Stage, Ticks>,
+  // A time that was saved before there were ghosts has none.
+  pub readonly ghosts: Map<Stage, Recording> = Map(),
+}
 
 pub Records is Json { is_saved = true }
 
@@ -24,7 +29,7 @@ pub spec fn is_verdict_on(verdict: Verdict, ticks: Int, best: Ticks?) -> Bool {
   }
 }
 
-pub fn Records.add(edit self, stage: Stage, ticks: Ticks) -> Verdict {
+pub fn Records.add(edit self, stage: Stage, ticks: Ticks, recording: Recording? = none) -> Verdict {
   // **Only the same stage.** A time is judged by that stage's best, and changes no other.
   claim is_verdict_on(result, ticks, (old @best_ticks).get(stage))
   claim @best_ticks.get(stage) == faster((old @best_ticks).get(stage), ticks)
@@ -35,19 +40,50 @@ pub fn Records.add(edit self, stage: Stage, ticks: Ticks) -> Verdict {
   // No best time is lost, or gets slower.
   claim every kept, best in old @best_ticks { @best_ticks.get(kept) is some(now) and now <= best }
 
+  // **The ghost changes just when its time does,** and becomes that lap's.
+  claim every other: Stage {
+    @ghosts.get(other)
+      == if other == stage and result is not :behind(_) {
+        recording
+      } else {
+        (old @ghosts).get(other)
+      }
+  }
+
   previous = @best_ticks.get(stage)
   if previous is some(best) and best <= ticks { return :behind(ticks - best) }
-  @best_ticks[stage] = ticks
+  @put(stage, ticks, recording)
   if previous is some(best) { :ahead(best - ticks) } else { :first }
 }
 
-// Keeps the faster time on each stage.
-pub fn Records.merge(edit self, other: Records) {
+// Keeps the faster time on each stage, with its ghost. Of equal times, the saved one stands.
+pub fn Records.merge(edit self, saved: Records) {
   claim every stage: Stage {
-    @best_ticks.get(stage) == faster((old @best_ticks).get(stage), other.best_ticks.get(stage))
+    @best_ticks.get(stage) == faster((old @best_ticks).get(stage), saved.best_ticks.get(stage))
   }
 
-  for stage, ticks in other.best_ticks { _ = @add(stage, ticks) }
+  claim every stage: Stage { @ghosts.get(stage) == standing_ghost(old self, saved, stage) }
+
+  for stage, ticks in saved.best_ticks {
+    if @best_ticks.get(stage) is some(best) and best < ticks { continue }
+    @put(stage, ticks, saved.ghosts.get(stage))
+  }
+}
+
+// A time and its ghost are only ever replaced together.
+fn Records.put(edit self, stage: Stage, ticks: Ticks, recording: Recording?) {
+  @best_ticks[stage] = ticks
+  if recording is some(moves) { @ghosts[stage] = moves } else { _ = @ghosts.swap_remove(stage) }
+}
+
+// The ghost that goes with the faster time, or with the saved one if they're equal.
+pub spec fn standing_ghost(ours: Records, saved: Records, stage: Stage) -> Recording? {
+  theirs = saved.best_ticks.get(stage)
+  if theirs is not none and faster(ours.best_ticks.get(stage), theirs) == theirs {
+    saved.ghosts.get(stage)
+  } else {
+    ours.ghosts.get(stage)
+  }
 }
 
 pub spec fn faster(a: Ticks?, b: Ticks?) -> Ticks? {
