@@ -1,5 +1,5 @@
 // The state of the game. This module knows nothing about the screen.
-import ./ghost { recording_of }
+import ./ghost { Ghost, recording_of }
 import ./lap { Lap, Move, is_fair_change, is_fresh }
 import ./plaza { Plaza, Stage }
 import ./records { Records, Ticks, Verdict, faster, is_verdict_on, standing_ghost }
@@ -12,6 +12,9 @@ pub type App {
   pub readonly records: Records,
   pub readonly lap: Lap,
   pub readonly phase: Phase = :ready,
+  // The best lap on this stage. After a finish, it's the one that the verdict was judged against.
+  pub readonly ghost: Ghost?,
+  pub readonly shows_ghost: Bool = true,
 }
   // No key gives the rider free speed: a lap goes on by its rules, or begins again from rest.
   claim every method { is_fair_change(old @lap, @lap) or is_fresh(@lap) }
@@ -36,13 +39,26 @@ pub type App {
   // No stage is ridden before the roots have grown to it.
   claim @records.has_reached(@lap.plaza.stage)
 
+  // **The ghost is the one that's kept with this stage's best time,** or else the verdict's.
+  claim if @phase is :finished(verdict) {
+    if @ghost is some(rival) {
+      rival.lap.plaza == @lap.plaza
+        and is_verdict_on(verdict, @lap.ticks, Ticks.of(rival.lap.ticks))
+    }
+  } else {
+    @ghost == @records.ghost_on(@lap.plaza)
+  }
+
+  claim every method except [toggle_ghost] { @shows_ghost == old @shows_ghost }
+
 // The type's claims make that a fresh lap, on this stage's ground.
 spec fn App.is_ready_on(self, stage: Int) -> Bool { @phase is :ready and @lap.plaza.stage == stage }
 
 pub fn App.new(take saved: Records) -> App {
   claim result.records == saved and result.is_ready_on(saved.newest_stage())
 
-  App { lap: Lap(Plaza(saved.newest_stage())), records: saved }
+  place = Plaza(saved.newest_stage())
+  App { ghost: saved.ghost_on(place), lap: Lap(place), records: saved }
 }
 
 // Rolls off the ramp, or carries on after a pause.
@@ -58,6 +74,13 @@ pub fn App.pause(edit self) {
   claim @phase == if old @phase is :riding { :paused } else { old @phase }
 
   if @phase is :riding { @phase = :paused }
+}
+
+pub fn App.toggle_ghost(edit self) {
+  claim @lap == old @lap and @phase == old @phase and @ghost == old @ghost
+  claim (@shows_ghost != old @shows_ghost) == (@phase is :ready | :riding | :paused)
+
+  if @phase is :ready | :riding | :paused { @shows_ghost = not @shows_ghost }
 }
 
 pub fn App.make_move(edit self, move: Move) {
@@ -160,6 +183,7 @@ pub fn App.judge(edit self, found: Records) {
 
   if @phase is not :judging { return }
   @records.merge(found)
+  @ghost = @records.ghost_on(@lap.plaza)
   @phase = :finished(@records.add(@lap.plaza.stage, @lap.ticks, recording_of(@lap)))
 }
 
@@ -199,4 +223,5 @@ fn App.wait_at(edit self, stage: Stage) {
   claim @is_ready_on(stage)
 
   (@lap, @phase) = (Lap(Plaza(stage)), :ready)
+  @ghost = @records.ghost_on(@lap.plaza)
 }

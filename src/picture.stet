@@ -7,6 +7,9 @@ import extra/tui { Frame, Style }
 // One of the terminal's 256 colors.
 pub type Shade = u8
 
+// A cell that's full of this shade is drawn see-through, so it stands out even without colors.
+pub const mist: Shade = 93
+
 // A block that fills this many eighths of a cell, from the bottom.
 pub const blocks = [" ", "▁", "▂", "▃", "▄", "▅", "▆", "▇", "█"]
 
@@ -47,6 +50,10 @@ pub fn Picture.fill_column(edit self, column: Int, eighths: Int, shade_at: fn(In
   }
 }
 
+pub fn Picture.has_pixel(self, shade: Shade, from_row: Size) -> Bool {
+  @cells[min(from_row, @rows) * @columns..].any(cell => cell.upper == shade or cell.lower == shade)
+}
+
 pub fn Picture.paint(self, edit frame: Frame) {
   for i, cell in @cells {
     (glyph, ink, paper) = cell.look()
@@ -58,6 +65,7 @@ pub fn Picture.paint(self, edit frame: Frame) {
 // Returns the cell's character, its ink and its background.
 fn Cell.look(self) -> (Str, Shade, Shade) {
   under = if @edge is some(edge) and edge.eighths >= 3 { some(edge.shade) } else { none }
+  if @upper == mist and @lower == mist { return ("▒", mist, @backdrop) }
   match (@upper, @lower) {
     (some(upper), some(lower)) => (if upper == lower { "█" } else { "▀" }, upper, lower)
     (some(upper), none) => ("▀", upper, under else @backdrop)

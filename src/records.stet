@@ -1,7 +1,7 @@
 // The best time on each stage, and its ghost. Times on different stages are never compared.
 import json { Json }
-import ./ghost { Recording }
-import ./plaza { Stage }
+import ./ghost { Ghost, Recording }
+import ./plaza { Plaza, Stage }
 
 pub type Ticks = Int where 1 <= it <= 1 << 56
 
@@ -88,6 +88,15 @@ pub spec fn standing_ghost(ours: Records, saved: Records, stage: Stage) -> Recor
 
 pub spec fn faster(a: Ticks?, b: Ticks?) -> Ticks? {
   if a is some(first) and b is some(second) { min(first, second) } else { a else b }
+}
+
+// A saved ghost that doesn't cross its stage in exactly its time counts as missing.
+pub fn Records.ghost_on(self, place: Plaza) -> Ghost? {
+  claim if result is some(found) {
+    found.lap.plaza == place and @best_ticks.get(place.stage) == found.lap.ticks
+  }
+
+  ghost.replay(try @ghosts.get(place.stage), place, try @best_ticks.get(place.stage))
 }
 
 // The roots have grown one stage past the latest that was finished.

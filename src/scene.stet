@@ -1,6 +1,6 @@
-// The plaza and the rider, seen from the side.
+// The plaza, the rider and the ghost, seen from the side.
 import extra/tui { Frame, Style }
-import ./picture { Picture, Shade }
+import ./picture { Picture, Shade, mist }
 import ./plaza { Plaza }
 import ./skater { Skater }
 import ./units { centimeter }
@@ -44,7 +44,7 @@ const board: Shade = 202
 // `left` is the plaza's column at the left edge, and `floor` is the pixel of the hollows' floor.
 data Camera { left: Int, floor: Int }
 
-pub fn draw(edit frame: Frame, place: Plaza, rider: Skater) {
+pub fn draw(edit frame: Frame, place: Plaza, rider: Skater, ghost: Skater?) {
   // The rider stays a fifth of the way across, to leave room for what's coming. The camera only
   // rises if their head would leave the picture.
   rider_column = frame.columns / 5
@@ -61,9 +61,22 @@ pub fn draw(edit frame: Frame, place: Plaza, rider: Skater) {
 
   draw_ground(edit picture, camera, place)
   draw_sprite(edit picture, plaza.finish / column_width - camera.left, camera.floor, flag)
-  draw_rider(edit picture, rider_column, camera.floor + lift, place, rider)
+  if ghost is some(figure) { draw_rider(edit picture, camera, place, figure, tint: mist) }
+
+  // The cues cover the bottom row.
+  is_ghost_in_view = picture.has_pixel(mist, from_row: 1)
+  draw_rider(edit picture, camera, place, rider)
   picture.paint(edit frame)
+  if ghost is some(figure) and not is_ghost_in_view {
+    draw_ghost_mark(edit frame, camera.position_of(place, figure))
+  }
+
   draw_cues(edit frame, camera, place)
+}
+
+// Returns the column and the pixel of the middle of the board.
+fn Camera.position_of(self, place: Plaza, rider: Skater) -> (Int, Int) {
+  (rider.x().floor_div(column_width) - @left, @floor + rider_height(place, rider) / pixel_height)
 }
 
 fn rider_height(place: Plaza, rider: Skater) -> Int {
@@ -113,25 +126,48 @@ fn tile(column: Int, y: Int) -> Shade {
   if (y + wave).floor_mod(4) < 2 { pale_tile } else { gray_tile }
 }
 
-fn draw_rider(edit picture: Picture, column: Int, y: Int, place: Plaza, rider: Skater) {
+// With a `tint`, the whole figure is that one shade.
+fn draw_rider(
+  edit picture: Picture,
+  camera: Camera,
+  place: Plaza,
+  rider: Skater,
+  tint: Shade? = none,
+) {
+  (column, y) = camera.position_of(place, rider)
   pose = poses[rider.depth * poses.size / (skater.stroke_ticks + 1)]
-  draw_sprite(edit picture, column - 2, y + 1, pose)
+  draw_sprite(edit picture, column - 2, y + 1, pose, tint)
 
   // The board lies along the ground, and is level in the air.
   sine = if rider.motion is :rolling(roll) { place.ground_at(roll.x).tangent.up } else { 0 }
   for offset in -3..=3 {
     tilt = (offset * sine * 3 / 2 + units.one / 2).floor_div(units.one)
-    picture.set_pixel(column + offset, y + tilt, board)
+    picture.set_pixel(column + offset, y + tilt, tint else board)
   }
 }
 
-fn draw_sprite(edit picture: Picture, left: Int, bottom: Int, rows: [Str]) {
+fn draw_sprite(edit picture: Picture, left: Int, bottom: Int, rows: [Str], tint: Shade? = none) {
   for row, letters in rows {
     for column, letter in letters.bytes {
       if sprite_shade(letter) is some(shade) {
-        picture.set_pixel(left + column, bottom + rows.size - 1 - row, shade)
+        picture.set_pixel(left + column, bottom + rows.size - 1 - row, tint else shade)
       }
     }
+  }
+}
+
+// Says on which side of the picture the ghost is.
+fn draw_ghost_mark(edit frame: Frame, position: (Int, Int)) {
+  (column, y) = position
+  style = Style { color: :numbered(231), background: :numbered(mist), bold: true }
+  if column < 0 {
+    frame.put(0, 0, "← ghost", style)
+  } else if column >= frame.columns {
+    frame.put(frame.columns - 7, 0, "ghost →", style)
+  } else if y >= frame.rows {
+    frame.put(frame.columns / 2, 0, "ghost above", style)
+  } else {
+    frame.put(frame.columns / 2, frame.rows - 2, "ghost below", style)
   }
 }
 

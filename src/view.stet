@@ -34,7 +34,8 @@ pub fn show(edit app: App) {
   if app.phase is :judging | :finished(_) | :stalled {
     results(app)
   } else {
-    ui.canvas((edit frame) => scene.draw(edit frame, app.lap.plaza, app.lap.skater))
+    figure = if app.shows_ghost { app.ghost?.skater_at(app.lap.ticks) } else { none }
+    ui.canvas((edit frame) => scene.draw(edit frame, app.lap.plaza, app.lap.skater, figure))
     status(app)
     speed_chart(app.lap, :percent(22))
   }
@@ -80,6 +81,15 @@ fn handle_keys(edit app: App) {
   }
 
   if ui.is_pressed(:char('q'), help: "quit") { ui.quit() }
+
+  // This is listed last, so that a narrow screen doesn't lose the other keys to it.
+  if app.phase is :ready | :riding | :paused
+      and ui.is_pressed(
+        :char('g'),
+        help: if app.shows_ghost { "hide ghost" } else { "show ghost" },
+      ) {
+    app.toggle_ghost()
+  }
 }
 
 // The speed and the clock are always shown. The other items are left out whole until the rest fit.

@@ -1,7 +1,7 @@
 // A Session runs the view with no terminal.
 import ./plaza
 import ./records
-import ./riders { hop_when_slow, pump }
+import ./riders { Rider, hop_when_slow, pump }
 import ./units { centimeter, meter }
 
 const up = "\x1b[A"
@@ -406,7 +406,7 @@ test "any keys can be pressed on any screen, and the best times are kept" (
   size: (u8, u8),
   steps: List<(u8, u8)>,
 ) {
-  keys = ["\r", up, down, left, right, " ", "p", "r"]
+  keys = ["\r", up, down, left, right, " ", "p", "r", "g"]
   var times = records.Records.new()
   _ = times.add(2, 1)
   var game = Game((Int(size.0) % 100, Int(size.1) % 30))
@@ -418,4 +418,118 @@ test "any keys can be pressed on any screen, and the best times are kept" (
   }
 
   expect game.app.records.best_ticks.get(2) == 1
+}
+
+// Rolls in if need be, and rides with a move at every tick until the clock reads `ticks`.
+fn Game.ride_until(edit self, rider: Rider, ticks: Int) {
+  @app.go()
+  while @app.phase is :riding and @app.lap.ticks < ticks {
+    @app.make_move(rider.move(@app.lap))
+    @app.tick()
+  }
+
+  @press("")
+}
+
+// `found` is what the file holds by then.
+fn Game.finish(edit self, rider: Rider, found: records.Records = records.Records.new()) {
+  @ride_until(rider, rider.ticks)
+  @app.judge(found)
+  @press("")
+}
+
+// Waits on stage 1, where this rider has the best time.
+fn against(rider: Rider) -> Game {
+  var game = Game()
+  game.finish(rider)
+  game.press("r")
+  game
+}
+
+fn Game.ghost_figure(self) -> skater.Skater {
+  @app.ghost?.skater_at(@app.lap.ticks) else panic("there's no ghost")
+}
+
+fn Game.draws_figure(self) -> Bool { @screen.contains("▒") }
+
+fn Game.draws_mark(self) -> Bool { @screen.contains("← ghost") or @screen.contains("ghost →") }
+
+fn centimeters(rider: skater.Skater) -> Int { (rider.x() + centimeter / 2) / centimeter }
+
+test "the ghost rides on my clock, and pauses and restarts with me" {
+  var game = against(:good)
+  game.ride_until(:late, 1000)
+  expect (centimeters(game.app.lap.skater), centimeters(game.ghost_figure())) == (3963, 4012)
+  expect game.draws_figure() and not game.draws_mark()
+  game.press("p")
+  paused = copy game.screen
+  game.wait(1s)
+  expect game.screen == paused and game.draws_figure()
+  game.press("r")
+  expect game.ghost_figure() == skater.Skater.new()
+}
+
+test "a ghost that's out of view has a mark at that side" {
+  var ahead = against(:late), behind = against(:good)
+  ahead.ride_until(:good, 2000)
+  expect (centimeters(ahead.app.lap.skater), centimeters(ahead.ghost_figure())) == (11153, 10530)
+  expect ahead.screen.lines()[1].starts_with("← ghost") and not ahead.draws_figure()
+  behind.ride_until(:recovering, 2000)
+  expect centimeters(behind.app.lap.skater) == 1631
+  expect behind.screen.lines()[1].ends_with("ghost →") and not behind.draws_figure()
+}
+
+test "g hides or shows the figure and its mark, and that lasts" {
+  var game = against(:good)
+  match each(0..3) {
+    0 => {}
+    1 => game.press("\r")
+    else => game.press("\rp")
+  }
+
+  expect game.screen.lines()[23].contains("g hide ghost")
+  game.press("g")
+  expect game.screen.lines()[23].contains("g show ghost")
+  game.finish(:late)
+  game.press("g\r" + left)
+  game.ride_until(:recovering, each(1000, 2000))
+  expect not game.draws_figure() and not game.draws_mark()
+  game.press("g")
+  expect game.draws_figure() or game.draws_mark()
+}
+
+test "only a new best replaces the ghost, and only on its own stage" {
+  var game = Game()
+  expect game.app.ghost is none
+  game.finish(:late)
+  late = copy game.app.lap
+  game.press("r")
+  game.finish(:jumping)
+  game.press("r")
+  game.ride_until(:good, 2200)
+  game.press("r\r")
+  while game.app.phase is :riding { game.app.tick() }
+  game.press("r")
+  expect game.app.ghost?.lap == late
+
+  game.finish(:good)
+  best = copy game.app.lap
+  game.press("r")
+
+  // This lap ties, by other moves.
+  game.press("\rws")
+  game.finish(:good)
+  expect game.screen.contains("That ties") and game.app.lap != best
+  game.press("\r")
+  expect game.app.lap.plaza.stage == 2 and game.app.ghost is none
+  game.press(left)
+  expect game.app.ghost?.lap == best
+}
+
+test "a ghost, shown or hidden, never changes how my lap rides" {
+  var alone = Game(), racing = against(:jumping)
+  racing.press(each("", "g"))
+  alone.ride()
+  racing.ride()
+  expect racing.app.lap == alone.app.lap
 }
