@@ -37,3 +37,16 @@ pub fn replay(recording: Recording, place: Plaza, ticks: Size) -> Ghost? {
 
 // Once its lap is over, a ghost waits at the finish.
 pub fn Ghost.skater_at(self, ticks: Size) -> Skater { @path[min(ticks, @lap.ticks)] }
+
+// Returns the index of the hump that this lap crossed last, and how far its clock was behind the
+// ghost's there.
+pub fn Ghost.latest_gap(self, current: Lap) -> (Size, Int)? {
+  require current.plaza == @lap.plaza
+  claim (result is none) == current.crossings.is_empty()
+  claim if result is some((i, gap)) {
+    i == current.crossings.size - 1 and gap == current.crossings[i] - @lap.crossings[i]
+  }
+
+  i = try Size.of(current.crossings.size - 1)
+  (i, current.crossings[i] - @lap.crossings[i])
+}

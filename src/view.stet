@@ -37,6 +37,7 @@ pub fn show(edit app: App) {
     figure = if app.shows_ghost { app.ghost?.skater_at(app.lap.ticks) } else { none }
     ui.canvas((edit frame) => scene.draw(edit frame, app.lap.plaza, app.lap.skater, figure))
     status(app)
+    ghost_status(app)
     speed_chart(app.lap, :percent(22))
   }
 
@@ -131,6 +132,27 @@ fn status(app: App) {
       ui.label("Across in {seconds(app.lap.ticks)}. {verdict_text(verdict)}", style: good)
     :stalled => ui.label("Stalled.", style: bad)
   }
+}
+
+// This keeps its row when it has nothing to say, so that the picture doesn't move during a lap.
+fn ghost_status(app: App) {
+  if not app.records.best_ticks.has(app.lap.plaza.stage) { return }
+  if app.ghost is none and app.phase is :ready {
+    ui.label("This best time has no ghost. Beat it to leave one.")
+  } else if app.ghost is some(rival) and rival.latest_gap(app.lap) is some((i, gap)) {
+    ui.label("Hump {i + 1}: {gap_text(gap)}", style: time_style(gap))
+  } else {
+    ui.label("")
+  }
+}
+
+fn gap_text(gap: Int) -> Text {
+  if gap == 0 { return "level" }
+  if gap > 0 { "{seconds(gap)} behind" } else { "{seconds(-gap)} ahead" }
+}
+
+fn time_style(ticks_lost: Int) -> Style {
+  if ticks_lost == 0 { Style {} } else if ticks_lost > 0 { bad } else { good }
 }
 
 fn verdict_text(verdict: Verdict) -> Text {

@@ -533,3 +533,70 @@ test "a ghost, shown or hidden, never changes how my lap rides" {
   racing.ride()
   expect racing.app.lap == alone.app.lap
 }
+
+// Returns the line that gives the gap.
+fn Game.gap(self) -> Text? {
+  line = try @screen.lines().first_where(each => each.starts_with("Hump "))
+  "{line.trim_end()}"
+}
+
+test "the gap is shown from each crossing until the next, with or without the figure" {
+  (rider, best, from, words) = each(
+    (Rider.late, Rider.good, 373, "Hump 1: level"),
+    (:late, :good, 1122, "Hump 5: 0.14 s behind"),
+    (:jumping, :good, 1064, "Hump 5: 0.44 s ahead"),
+    (:jumping, :good, 1664, "Hump 9: 0.10 s behind"),
+    (:late, :jumping, 1122, "Hump 5: 0.58 s behind"),
+  )
+  var game = against(best)
+  game.press(each("", "g"))
+  game.ride_until(rider, from - 1)
+  expect if from == 373 { game.gap() is none } else { game.gap() is some(gap) and gap != words }
+  for ticks in [from, from + 100] {
+    game.ride_until(rider, ticks)
+    expect game.gap() == words
+  }
+
+  game.press("p")
+  expect game.gap() == words and game.screen.contains("Paused.")
+  game.press("r")
+  expect game.gap() is none
+}
+
+test "rolling back doesn't rewrite the gap, and advice and landing reports stay in view" {
+  var game = against(:good)
+  game.ride_until(:recovering, 2000)
+  expect game.gap() == "Hump 3: 2.35 s behind"
+  var said = Set<Text>()
+  for ticks in 2000..4000 by 20 {
+    game.ride_until(:recovering, ticks)
+    expect game.gap() == "Hump 3: 2.35 s behind"
+    for words in ["Rolling back!", "Crouched.", "Standing."] {
+      if game.screen.contains(words) { said.add(words) }
+    }
+  }
+
+  expect said.size == 3
+  game.press("r")
+  game.ride_until(:jumping, 1064)
+  expect game.gap() is not none and game.screen.contains("Landed ")
+}
+
+const no_ghost = "This best time has no ghost. Beat it to leave one."
+
+test "with no time there's no gap, and a time without a ghost says so before the lap" {
+  var times = records.Records.new()
+  has_time = each(false, true)
+  if has_time { _ = times.add(1, 2336) }
+  var game = Game()
+  game.app = App(times)
+  game.app.choose_stage(1)
+  game.press("")
+  expect game.screen.contains(no_ghost) == has_time and game.screen.contains("No pushing!")
+  game.ride_until(:good, 1000)
+  expect not game.screen.contains(no_ghost) and game.gap() is none
+  expect not game.draws_figure() and not game.draws_mark()
+  game.finish(:good)
+  game.press("r")
+  expect not game.screen.contains(no_ghost)
+}
