@@ -187,6 +187,19 @@ pub fn App.judge(edit self, found: Records) {
   @phase = :finished(@records.add(@lap.plaza.stage, @lap.ticks, recording_of(@lap)))
 }
 
+// The time that each hump won or lost, against the lap that the verdict was judged against.
+pub fn App.time_differences(self) -> List<Int>? {
+  claim (result is not none) == (@phase is :finished(_) and @ghost is not none)
+
+  // **The differences add up to exactly the verdict's margin.**
+  claim if result is some(differences) {
+    @phase is :finished(:ahead(won)) and differences.sum() == -won
+      or @phase is :finished(:behind(lost)) and differences.sum() == lost
+  }
+
+  if @phase is :finished(_) { @ghost?.differences(@lap) } else { none }
+}
+
 // Goes back to the top of the ramp, on the same stage.
 pub fn App.restart(edit self) {
   claim old @phase is :judging or @is_ready_on(old @lap.plaza.stage)

@@ -50,3 +50,53 @@ pub fn Ghost.latest_gap(self, current: Lap) -> (Size, Int)? {
   i = try Size.of(current.crossings.size - 1)
   (i, current.crossings[i] - @lap.crossings[i])
 }
+
+// Each hump's time in this lap, minus the ghost's.
+pub fn Ghost.differences(self, finished: Lap) -> List<Int> {
+  require finished.plaza == @lap.plaza and finished.outcome == some(:finished)
+  claim result.size == @lap.plaza.humps.size
+  claim every i, difference in result {
+    difference
+      == finished.crossings[i]
+        - @lap.crossings[i]
+        - if i == 0 { 0 } else { finished.crossings[i - 1] - @lap.crossings[i - 1] }
+  }
+
+  // **No time goes missing between the humps.**
+  claim result.sum() == finished.ticks - @lap.ticks
+
+  var differences = List<Int>(), gap_before = 0
+  for i, crossing in finished.crossings {
+    gap = crossing - @lap.crossings[i]
+    differences.push(gap - gap_before)
+    gap_before = gap
+  }
+
+  differences
+}
+
+// Returns the index of the earliest hump that won the most time, unless none won any.
+pub fn won_most(differences: [Int]) -> Size? {
+  claim (result is none) == differences.all(each => each >= 0)
+  claim if result is some(i) {
+    i < differences.size
+      and differences.all(each => each >= differences[i])
+      and differences[..i].all(each => each > differences[i])
+  }
+
+  i = try differences.find_min_by(each => each)
+  if differences[i] < 0 { i } else { none }
+}
+
+// Returns the index of the earliest hump that lost the most time, unless none lost any.
+pub fn lost_most(differences: [Int]) -> Size? {
+  claim (result is none) == differences.all(each => each <= 0)
+  claim if result is some(i) {
+    i < differences.size
+      and differences.all(each => each <= differences[i])
+      and differences[..i].all(each => each < differences[i])
+  }
+
+  i = try differences.find_max_by(each => each)
+  if differences[i] > 0 { i } else { none }
+}

@@ -83,3 +83,8 @@ test "a recording that's damaged, or that stalls, is no ghost" {
   // A rider who keeps still stalls at 89.06 s.
   expect replay(recording, Plaza(1), each(2236, 8906, 1 << 56)) is none
 }
+
+test "of equal humps the earliest is named, and a level hump neither won nor lost" {
+  expect won_most([0, -3, 5, -3, 5]) == 1 and lost_most([0, -3, 5, -3, 5]) == 2
+  expect won_most([0, 1]) is none and lost_most([0, -1]) is none
+}

@@ -3,12 +3,13 @@ import extra/term_ui as ui
 import extra/tui { Style }
 import ./app { App }
 import ./chart
+import ./ghost { lost_most, won_most }
 import ./lap { Lap }
 import ./records { Verdict }
 import ./scene
 import ./skater { Landing, ticks_per_second }
 import ./speed_trace { gave_most, took_most }
-import ./wording { kmh, millimeters, seconds, signed_kmh }
+import ./wording { kmh, millimeters, seconds, signed_kmh, signed_seconds }
 
 // The game moves by the same number of ticks in every frame. So a terminal that can't keep up slows
 // the game and its clock together, and doesn't skip ground that the player never saw.
@@ -19,6 +20,10 @@ const frame_time = 1s * ticks_per_frame / ticks_per_second
 const landing_ticks = 3 * ticks_per_second / 2
 
 const header_gap = 3
+const difference_gap = 3
+
+// The results keep this many rows for the speed trace and its heading.
+const least_trace_rows = 4
 
 const good = Style { color: :green, bold: true }
 const bad = Style { color: :red, bold: true }
@@ -81,16 +86,12 @@ fn handle_keys(edit app: App) {
     }
   }
 
-  if ui.is_pressed(:char('q'), help: "quit") { ui.quit() }
-
-  // This is listed last, so that a narrow screen doesn't lose the other keys to it.
-  if app.phase is :ready | :riding | :paused
-      and ui.is_pressed(
-        :char('g'),
-        help: if app.shows_ghost { "hide ghost" } else { "show ghost" },
-      ) {
+  ghost_help = if app.shows_ghost { "hide ghost" } else { "show ghost" }
+  if app.phase is :ready | :riding | :paused and ui.is_pressed(:char('g'), help: ghost_help) {
     app.toggle_ghost()
   }
+
+  if ui.is_pressed(:char('q'), help: "quit") { ui.quit() }
 }
 
 // The speed and the clock are always shown. The other items are left out whole until the rest fit.
@@ -185,12 +186,60 @@ fn results(app: App) {
     )
   })
 
-  top_speed = app.lap.speed_trace.speeds.max() else 0
+  differences = app.time_differences() else return speed_results(app.lap)
+  ui.with_size((columns, rows) => {
+    time_results(differences, columns, rows - least_trace_rows)
+    speed_results(app.lap)
+  })
+}
+
+// Draws as many of its lines as there are `rows` for.
+fn time_results(differences: [Int], columns: Size, rows: Int) {
+  if rows < 2 { return }
+  ui.label(
+    if won_most(differences) is some(i) {
+      "Won most time on hump {i + 1}: {seconds(-differences[i])}."
+    } else {
+      "Won time on no hump."
+    }
+  )
+
+  ui.label(
+    if lost_most(differences) is some(i) {
+      "Lost most time on hump {i + 1}: {seconds(differences[i])}."
+    } else {
+      "Lost time on no hump."
+    }
+  )
+
+  if rows < 4 { return }
+  ui.label("Each hump's time minus the ghost's, so + is slower:", style: Style { dim: true })
+  difference_table(differences, columns, rows - 3)
+}
+
+fn difference_table(differences: [Int], columns: Size, rows: Int) {
+  amounts = differences.map(difference => signed_seconds(difference))
+  widest = amounts.map(amount => amount.size).max() else return
+  cells = List.filled_by(amounts.size, i => "{i + 1}: ".pad_start(4) + amounts[i].pad_start(widest))
+  per_row = (columns + difference_gap) / (cells[0].size + difference_gap)
+  if per_row == 0 { return }
+  for row in 0..min(cells.size.ceil_div(per_row), rows) {
+    ui.row(
+      gap: difference_gap,
+      () => for i in row * per_row..min((row + 1) * per_row, cells.size) {
+        ui.label(cells[i], style: time_style(differences[i]))
+      },
+    )
+  }
+}
+
+fn speed_results(ended: Lap) {
+  top_speed = ended.speed_trace.speeds.max() else 0
   ui.label(
     "Speed across the plaza, at most {kmh(top_speed)} km/h, and each hump's gain:",
     style: Style { dim: true },
   )
-  speed_chart(app.lap, :fill)
+  speed_chart(ended, :fill)
 }
 
 fn speed_chart(current: Lap, height: ui.Length) {

@@ -600,3 +600,104 @@ test "with no time there's no gap, and a time without a ghost says so before the
   game.press("r")
   expect not game.screen.contains(no_ghost)
 }
+
+// Returns each hump's number and difference, as in "4: +32.29 s".
+fn Game.differences(self) -> List<Text> {
+  @screen.lines()
+    .filter(line => line.trim().get(0) is some(first) and first.is_digit() and line.contains(":"))
+    .flat_map(line => line.words().list().chunks(3).map(cell => cell.join(" ")))
+}
+
+fn numbered(amounts: Str) -> List<Text> {
+  words = amounts.words().list()
+  List.filled_by(words.size, i => "{i + 1}: {words[i]} s")
+}
+
+fn Game.expect_results_of_late_against_good(self) {
+  expect @screen.contains("That's 1.00 s behind this stage's best.")
+  expect @differences() == numbered(
+    "0.00 +0.02 +0.03 +0.04 +0.05 +0.06 +0.08 +0.07 +0.09 +0.12 +0.11 +0.10 +0.11 +0.12"
+  )
+  expect @screen.contains("Won time on no hump.")
+  expect @screen.contains("Lost most time on hump 10: 0.12 s.")
+}
+
+fn Game.has_time_results(self) -> Bool {
+  ["Won ", "Lost ", "ghost"].any(words => @screen.contains(words)) or not @differences().is_empty()
+}
+
+test "the results give each hump's time minus the ghost's" {
+  var game = against(:good)
+  game.finish(:late)
+  game.expect_results_of_late_against_good()
+}
+
+test "the results name the humps that won and lost the most time, with or without the figure" {
+  (rider, best, verdict, won, lost) = each(
+    (
+      Rider.jumping,
+      Rider.good,
+      "2.23 s behind",
+      "most time on hump 2: 0.12 s",
+      "most time on hump 14: 0.55 s",
+    ),
+    (
+      :good,
+      :late,
+      "a new best for this stage, by 1.00 s!",
+      "most time on hump 10: 0.12 s",
+      "time on no hump",
+    ),
+    (:good, :good, "That ties", "time on no hump", "time on no hump"),
+  )
+  var game = against(best)
+  game.press(each("", "g"))
+  game.finish(rider)
+  for words in [verdict, "Won {won}.", "Lost {lost}."] { expect game.screen.contains(words) }
+}
+
+test "at 80 by 24, the differences add up to the margin, beside all the other results" {
+  (rider, best) = (each(Rider.all), each(Rider.all))
+  var game = against(best), alone = Game()
+  game.finish(rider)
+  alone.finish(rider)
+  cells = game.differences()
+  expect cells.size == 14
+  expect cells.sum(cell => cell.words().get(1)?.replace(".", "").to_int() else panic("{cell}"))
+    == rider.ticks - best.ticks
+  if rider is :recovering and best is :good {
+    expect cells[3] == "4: +32.29 s" and cells[5] == "6: +29.58 s"
+  }
+
+  // These rows have the humps that gave and took, the top speed, the humps' gains and the keys.
+  game.expect_whole_lines()
+  for row in [3, 4, 6, 21, 22, 23] { expect game.screen.lines().has(alone.screen.lines()[row]) }
+}
+
+test "a faster lap that another copy saved takes the place of the ghost that I raced" {
+  var game = against(:jumping)
+  other = against(:good)
+  game.finish(:late, other.app.records)
+  game.expect_results_of_late_against_good()
+  game.press("r")
+  expect game.app.ghost == other.app.ghost
+}
+
+test "there are no time results for a first time, a stall or a best time without a ghost" {
+  var game = Game(), found = records.Records.new()
+  game.finish(:late)
+  expect not game.has_time_results()
+  game.press("r\r")
+  while game.app.phase is :riding { game.app.tick() }
+  game.press("")
+  expect game.screen.contains("Stalled") and not game.has_time_results()
+
+  // Nor are there any until the file has been read, which may hold a time with no ghost.
+  game.press("r")
+  game.ride_until(:good, Rider.good.ticks)
+  expect game.app.phase == :judging and not game.has_time_results()
+  _ = found.add(1, 2300)
+  game.app.judge(found)
+  game.press("")
+  expect game.screen.contains("by 0.64 s!") and not game.has_time_results()
+}

@@ -5,6 +5,11 @@ import ./units { Length, Speed }
 // A tick is a hundredth of a second.
 pub fn seconds(ticks: Size) -> Text { "{ticks / 100}.{(ticks % 100).zero_pad(2)} s" }
 
+pub fn signed_seconds(change: Int) -> Text {
+  sign = if change == 0 { "" } else if change < 0 { "-" } else { "+" }
+  "{sign}{seconds(change.abs())}"
+}
+
 pub fn millimeters(length: Length) -> Text {
   if length < 1000 { "under 1 mm" } else { "{length / 1000} mm" }
 }
@@ -23,3 +28,4 @@ pub fn signed_kmh(change: Speed) -> Text {
 expect [units.meter, -units.meter, -1].map(change => signed_kmh(change)) == ["+3.6", "-3.6", " 0.0"]
 expect seconds(2205) == "22.05 s" and seconds(20 * skater.ticks_per_second) == "20.00 s"
 expect kmh(5 * units.meter) == "18.0" and kmh(-14_000) == "0.1"
+expect [3229, 0, -5].map(change => signed_seconds(change)) == ["+32.29 s", "0.00 s", "-0.05 s"]
