@@ -9,7 +9,7 @@ import ./records { Verdict }
 import ./scene
 import ./skater { Landing, ticks_per_second }
 import ./speed_trace { gave_most, took_most }
-import ./wording { kmh, millimeters, seconds, signed_kmh, signed_seconds }
+import ./wording { kmh, millimeters, seconds, shortened, signed_kmh, signed_seconds }
 
 // The game moves by the same number of ticks in every frame. So a terminal that can't keep up slows
 // the game and its clock together, and doesn't skip ground that the player never saw.
@@ -128,9 +128,9 @@ fn status(app: App) {
     :ready => ui.label("No pushing! Stand up (↑) in each hollow, and crouch (↓) over each crest.")
     :riding => riding_status(app.lap)
     :paused => ui.label("Paused.")
-    :judging => ui.label("Across in {seconds(app.lap.ticks)}.", style: good)
+    :judging => number_line("Across in {seconds(app.lap.ticks)}.", style: good)
     :finished(verdict) =>
-      ui.label("Across in {seconds(app.lap.ticks)}. {verdict_text(verdict)}", style: good)
+      number_line("Across in {seconds(app.lap.ticks)}. {verdict_text(verdict)}", style: good)
     :stalled => ui.label("Stalled.", style: bad)
   }
 }
@@ -141,7 +141,7 @@ fn ghost_status(app: App) {
   if app.ghost is none and app.phase is :ready {
     ui.label("This best time has no ghost. Beat it to leave one.")
   } else if app.ghost is some(rival) and rival.latest_gap(app.lap) is some((i, gap)) {
-    ui.label("Hump {i + 1}: {gap_text(gap)}", style: time_style(gap))
+    number_line("Hump {i + 1}: {gap_text(gap)}", style: time_style(gap))
   } else {
     ui.label("")
   }
@@ -169,7 +169,7 @@ fn results(app: App) {
   gains = app.lap.speed_trace.gains()
   ui.column(padding: (0, 1), () => {
     status(app)
-    ui.label(
+    number_line(
       if gave_most(gains) is some(i) {
         "▲ Hump {i + 1} gave the most: {signed_kmh(gains[i])} km/h."
       } else {
@@ -177,7 +177,7 @@ fn results(app: App) {
       }
     )
 
-    ui.label(
+    number_line(
       if took_most(gains) is some(i) {
         "▼ Hump {i + 1} took the most: {signed_kmh(gains[i])} km/h."
       } else {
@@ -196,7 +196,7 @@ fn results(app: App) {
 // Draws as many of its lines as there are `rows` for.
 fn time_results(differences: [Int], columns: Size, rows: Int) {
   if rows < 2 { return }
-  ui.label(
+  number_line(
     if won_most(differences) is some(i) {
       "Won most time on hump {i + 1}: {seconds(-differences[i])}."
     } else {
@@ -204,7 +204,7 @@ fn time_results(differences: [Int], columns: Size, rows: Int) {
     }
   )
 
-  ui.label(
+  number_line(
     if lost_most(differences) is some(i) {
       "Lost most time on hump {i + 1}: {seconds(differences[i])}."
     } else {
@@ -235,11 +235,16 @@ fn difference_table(differences: [Int], columns: Size, rows: Int) {
 
 fn speed_results(ended: Lap) {
   top_speed = ended.speed_trace.speeds.max() else 0
-  ui.label(
+  number_line(
     "Speed across the plaza, at most {kmh(top_speed)} km/h, and each hump's gain:",
     style: Style { dim: true },
   )
   speed_chart(ended, :fill)
+}
+
+// Like a label, but it's never cut short in the middle of a number.
+fn number_line(text: Str, style: Style = Style {}) {
+  ui.with_size(height: :fixed(1), (columns, _) => ui.label(shortened(text, columns), style: style))
 }
 
 fn speed_chart(current: Lap, height: ui.Length) {

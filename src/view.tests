@@ -701,3 +701,46 @@ test "there are no time results for a first time, a stall or a best time without
   game.press("")
   expect game.screen.contains("by 0.64 s!") and not game.has_time_results()
 }
+
+// Returns the numbers that are shown, apart from those in the header and the chart.
+fn Game.numbers(self) -> Set<Text> {
+  lines = @screen.lines()[1..].filter(line => not line.contains("│"))
+  words = lines
+    .filter(line => line.contains(":") or line.bytes.any(byte => byte.is_letter()))
+    .flat_map(line => line.replace("…", " ").words().map(word => "{word.trim_chars(punctuation)}"))
+  Set.of(words.filter(word => word.bytes.any(byte => byte.is_digit())))
+}
+
+const punctuation = ascii_set(":.")
+
+test "a smaller screen leaves numbers out whole, and keeps the keys in view" {
+  var game = against(:good)
+  if each(true, false) { game.finish(:recovering) } else { game.ride_until(:recovering, 6000) }
+  (numbers, differences) = (game.numbers(), game.differences())
+  for rows in [3, 7, 8, 12, 14, 16, 24] {
+    for columns in 1..80 {
+      game.session.resize((columns, rows))
+      game.press("")
+      expect numbers.has_all(game.numbers())
+      expect differences.strip_prefix(game.differences()) is not none
+      if columns >= 24 and rows >= 12 { expect game.screen.contains("quit") }
+    }
+  }
+}
+
+test "all fourteen differences fit beside a warning, even after a lap of over 1,000 s" {
+  var game = against(:good)
+  game.press("\r")
+  game.dawdle_until(100_000)
+  game.ride_until(:good, 200_000)
+  game.app.judge(records.Records.new())
+  edit state = game.app
+  game.screen = game.session
+    .render((edit provider) => with ui.View = edit provider {
+      show(edit state)
+      warn("Your times aren't saved. ".repeat(6))
+    })
+    .text()
+  game.expect_whole_lines()
+  expect game.differences().size == 14 and game.screen.contains("│14")
+}
