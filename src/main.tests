@@ -8,7 +8,7 @@ import extra/tui
 import ./ghost { recording_of }
 import ./lap { Lap, Move }
 import ./plaza { Plaza }
-import ./riders { pump, ride }
+import ./riders { Rider, pump, ride }
 import ./wording { seconds }
 
 with Env = FakeEnv { vars: Map.of_pairs([("HOME", "/home")]), arguments: [] },
@@ -272,8 +272,7 @@ test "of copies that finish together, just one is told that the fastest time is 
 
 // A copy that started on the file as it is now, and has just crossed the line on stage 1.
 fn at_finish(lead_ms: Int) -> State {
-  saved = record_file.load()
-  var state = State { app: App(saved), saved }
+  var state = started()
   ride_stage_1(edit state.app, lead_ms)
   state
 }
@@ -286,4 +285,161 @@ fn ride_stage_1(edit game: App, lead_ms: Int) {
     game.make_move(pump(game.lap, lead_ms))
     game.tick()
   }
+}
+
+// A copy that has just started on the file as it is now, and has chosen stage 1.
+fn started() -> State {
+  saved = record_file.load()
+  var state = State { app: App(saved), saved }
+  state.app.choose_stage(1)
+  state
+}
+
+// Rides the stage again, as far as the line.
+fn State.ride(edit self, rider: Rider) {
+  @app.restart()
+  @app.go()
+  while @app.phase is :riding {
+    @app.make_move(rider.move(@app.lap))
+    @app.tick()
+  }
+}
+
+fn State.finish(edit self, rider: Rider) {
+  @ride(rider)
+  @save_and_judge()
+}
+
+// Starts the stage again, and says whether its best time and its ghost are this rider's.
+fn State.races(take self, rider: Rider) -> Bool {
+  @app.restart()
+  @app.records.best_ticks.get(1) == rider.ticks
+    and @app.ghost?.lap == ride(Plaza(1), current => rider.move(current))
+}
+
+// Runs the game, chooses stage 1 and quits.
+fn expect_no_ghost(best: Str) {
+  Stdin.after(1s, "\x1b[D")
+  Stdin.after(3s, "q")
+  (screens, exit_code) = tasks.all(() => watch_screen(2s), () => main())
+  screen = screens.last() else panic("nothing was drawn")
+  expect exit_code == 0 and screen.contains("Best {best}")
+  expect screen.contains("This best time has no ghost. Beat it to leave one.")
+}
+
+test "a ghost is kept between runs, and a slower lap leaves it" {
+  run_as_written()
+  var first = started()
+  first.finish(:good)
+  expect first.app.time_differences() is none
+  var second = started()
+  second.finish(:late)
+  expect second.app.time_differences() == [0, 2, 3, 4, 5, 6, 8, 7, 9, 12, 11, 10, 11, 12]
+  expect second.races(:good) and started().races(:good)
+}
+
+test "a lap from the keyboard is compared with the saved ghost, and takes its place" {
+  run_as_written()
+  var first = started()
+  first.finish(:late)
+  finish = finish_after(() => {})
+  expect finish.results.contains("That's a new best for this stage, by 0.32 s!")
+  expect started().app.ghost?.lap.ticks == 2304
+}
+
+test "the results compare me with a faster lap that another copy saved during mine" {
+  run_as_written()
+  var ours = started()
+  ours.finish(:jumping)
+  ours.ride(:late)
+  var theirs = started()
+  theirs.finish(:good)
+  ours.save_and_judge()
+  expect ours.app.phase == :finished(:behind(100))
+  expect ours.app.time_differences() == [0, 2, 3, 4, 5, 6, 8, 7, 9, 12, 11, 10, 11, 12]
+  expect ours.races(:good)
+}
+
+test "a time from before there were ghosts counts, and gets one only when it's beaten" {
+  run_as_written()
+  record_file.save(Records.new())
+  io.save(record_file.path(), `{"best_ticks":[[1,2336]]}`)
+  expect_no_ghost("23.36 s")
+  var state = started()
+  state.finish(:late)
+  expect state.app.phase == :finished(:behind(0)) and started().app.ghost is none
+  state.finish(:good)
+  expect state.app.phase == :finished(:ahead(100)) and state.app.time_differences() is none
+  expect state.races(:good) and started().races(:good)
+}
+
+test "a ghost that's damaged, or whose time was changed, is missing, and the time is kept" {
+  run_as_written()
+  var state = started()
+  state.finish(:good)
+  (from, to, best) = each(
+    ("[1,2236]", "[1,2000]", "20.00 s"),
+    ("[1,2236]", "[1,2500]", "25.00 s"),
+    ("crouch", "push", "22.36 s"),
+    ("crouch", "stand", "22.36 s"),
+  )
+  io.save(record_file.path(), io.read_text(record_file.path()).replace(from, to))
+  expect_no_ghost(best)
+}
+
+test "a ghost that can't be saved is raced, and is saved with its time on quitting" {
+  run_as_written()
+  var state = started()
+  state.finish(:late)
+  free_bytes = replace(edit Fs.free_bytes, 0)
+  state.finish(:good)
+  expect state.warning.contains("Your times aren't saved")
+  expect state.races(:good) and started().races(:late)
+  Fs.free_bytes = free_bytes
+  record_file.save(state.unsaved_times() else panic("there's nothing to save"))
+  expect started().races(:good)
+}
+
+// Crosses the line in the good rider's time, but by other moves.
+fn tying_the_good_rider() -> State {
+  var state = started()
+  state.app.go()
+  state.app.make_move(:stand)
+  while state.app.phase is :riding {
+    state.app.make_move(Rider.good.move(state.app.lap))
+    state.app.tick()
+  }
+
+  expect state.app.lap.ticks == Rider.good.ticks
+  state
+}
+
+test "of equal times, the one that was saved first stands, even if the other was ridden first" {
+  run_as_written()
+  var ours = tying_the_good_rider(), theirs = started()
+  free_bytes = replace(edit Fs.free_bytes, 0)
+  ours.save_and_judge()
+  Fs.free_bytes = free_bytes
+  expect not ours.races(:good)
+  theirs.finish(:good)
+  ours.finish(:late)
+  expect ours.app.ghost?.lap == theirs.app.lap and ours.warning.is_empty()
+  expect ours.races(:good) and started().races(:good)
+}
+
+test "of copies that finish together, the ghost is the lap that was told it's the best" {
+  run_as_written()
+  save_elsewhere([(1, 9000)])
+  copies = [at_finish(lead_ms: 120), tying_the_good_rider(), at_finish(lead_ms: 60)]
+  simulate(only: [], () => {
+    apps = tasks.map(copies, waiting => {
+      var state = copy waiting
+      state.save_and_judge()
+      state.app
+    })
+
+    winner = if apps[0].phase is :finished(:ahead(_)) { 0 } else { 1 }
+    expect started().app.ghost?.lap == apps[winner].lap
+    expect apps[1 - winner].ghost?.lap == apps[winner].lap
+  })
 }
