@@ -1,5 +1,5 @@
 // The state of the game. This module knows nothing about the screen.
-import ./ghost { Ghost, recording_of }
+import ./ghost { Ghost, recording_of, replay }
 import ./lap { Lap, Move, is_fair_change, is_fresh }
 import ./plaza { Plaza, Stage }
 import ./records { Records, Ticks, Verdict, faster, is_verdict_on, standing_ghost }
@@ -43,7 +43,8 @@ pub type App {
   claim if @phase is :finished(verdict) {
     if @ghost is some(rival) {
       rival.lap.plaza == @lap.plaza
-        and is_verdict_on(verdict, @lap.ticks, Ticks.of(rival.lap.ticks))
+        and Ticks.of(rival.lap.ticks) is some(best)
+        and is_verdict_on(verdict, @lap.ticks, best)
     }
   } else {
     @ghost == @records.ghost_on(@lap.plaza)
@@ -151,6 +152,16 @@ pub fn App.judge(edit self, found: Records) {
   spec saved = found.best_ticks.get(old @lap.plaza.stage)
   claim if old @phase is :judging {
     @phase is :finished(verdict) and is_verdict_on(verdict, @lap.ticks, faster(known, saved))
+  }
+
+  // The ghost is left as the lap that set that time, whichever one was raced.
+  claim if old @phase is :judging {
+    if standing_ghost(old @records, found, @lap.plaza.stage) is some(recording)
+        and faster(known, saved) is some(best) {
+      @ghost == replay(recording, @lap.plaza, best)
+    } else {
+      @ghost is none
+    }
   }
 
   // **No lap is called the best if a time as fast was already saved.**
