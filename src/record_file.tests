@@ -3,7 +3,7 @@ import system { FakeDisk, FakeEnv, FakeLog }
 import tasks
 import ./ghost { Recording }
 import ./lap { TimedMove }
-import ./plaza { Stage }
+import ./plaza { Plaza, Stage }
 import ./records { Ticks }
 
 with Env = FakeEnv { vars: Map.of_pairs([("XDG_STATE_HOME", "/state")]), arguments: [] },
@@ -90,4 +90,20 @@ test "a file that the game really wrote is read, with the stage that it reached"
   io.save(path(), `{"best_ticks":[[1,2243]]}`)
   expect load().best_ticks == Map.of_pairs([(1, 2243)]) and load().ghosts.is_empty()
   expect load().newest_stage() == 2
+}
+
+test "a ghost that was saved when ghosts were new still crosses its stage in its time" {
+  run_as_written()
+  ticks = [
+    160, 261, 361, 461, 559, 652, 743, 830, 920, 1007, 1096, 1184, 1259, 1324, 1388, 1456, 1517,
+    1574, 1642, 1711, 1781, 1848, 1904, 1955, 2007, 2060, 2114, 2166,
+  ]
+  moves = List.filled_by(ticks.size, i => {
+    move = if i % 2 == 0 { "stand" } else { "crouch" }
+    "\{\"tick\":{ticks[i]},\"move\":\"{move}\"}"
+  })
+
+  io.make_private_folders(folder())
+  io.save(path(), `{"best_ticks":[[1,2236]],"ghosts":[[1,[` + moves.join(",") + "]]]}")
+  expect load().ghost_on(Plaza(1))?.lap.ticks == 2236
 }
