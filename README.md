@@ -17,14 +17,20 @@ and keeps the speed and the clock whole down to 24 columns.
 | ↓ or s | Crouch. Tap it, since a stance lasts until you change it. |
 | Space | Jump, from a crouch. Aim for the far side of a hump. |
 | ← → | Before a lap, choose any stage that you've reached, to beat its best time. |
+| g | Hide or show the ghost. |
 | r, p, q | Ride the same stage again, pause, quit. |
 
 The trace along the bottom shows your speed, and what each hump gave or took in km/h. ▲ and ▼ mark
 the most of each. A good first lap takes about 23 seconds.
 
-Best times are saved in `buckled-plaza/records.json`, under `$XDG_STATE_HOME` or `~/.local/state`.
-Delete that file to take the roots back to the first stage. Copies of the game that run at the same
-time share it, and each picks up the others' times whenever it finishes a lap.
+The lap that sets a stage's best time becomes its ghost, a purple figure that rides beside you the
+next time. After each hump you're told how far ahead or behind you are, and the results show the
+seconds that each hump won or lost. A time from before there were ghosts has none until you beat it.
+
+Best times and their ghosts are saved in `buckled-plaza/records.json`, under `$XDG_STATE_HOME` or
+`~/.local/state`. Delete that file to take the roots back to the first stage. Copies of the game that
+run at the same time share it, and each picks up the others' times whenever it finishes a lap. Once
+this version has saved, one from before there were ghosts refuses the file, and leaves it alone.
 
 If `records.json` is a link that leads out of its folder, the game refuses it as "access is denied",
 and doesn't start. To keep the times elsewhere, link the `buckled-plaza` folder instead.
@@ -57,6 +63,21 @@ These hold for every move and every tick, in the game's state (`App`) and all th
   was found. All the times that were found are taken in. Finding them is only tested.
 - Adding or merging times never loses a best time or makes one slower.
 
+**The ghost**
+- A lap records every move that changes it. Those moves become the stage's ghost just when the lap
+  beats both the best that this copy knew and the one that was found in the file.
+- Adding or merging times keeps each with its own ghost, or its lack of one. Of equal times, the one
+  from the file stands.
+- The ghost that you race is replayed from the moves that are kept with that stage's best time. That
+  it crosses the stage in exactly that time is checked at every replay.
+- A hump is crossed at the tick that first reaches the hollow after it, and that's never rewritten.
+  The gap is your clock minus the ghost's at your latest crossing.
+- After a finish, the ghost is the one kept with the time that the verdict was judged against. Each
+  difference is your time on a hump minus that ghost's, and they add up to exactly the verdict's margin.
+- Of those differences, the ones picked as winning and losing the most are the smallest and the
+  largest, and the earliest of equal ones.
+- Hiding or showing the ghost leaves your lap and the ghost as they were.
+
 **The trace**
 - Each place has the speed of the tick that first reached it, and is never rewritten.
 - So has each hollow, with the board's height counted as speed. A jump that's still in the air never
@@ -79,9 +100,14 @@ These hold for every move and every tick, in the game's state (`App`) and all th
   src/saved_times.tests pins the ground, and every tick of laps with each kind of takeoff and
   landing. A change that none of those laps meets would pass it. Times from earlier versions are
   kept, though some flat and uphill landings kept more then.
+- **That a replay is the very lap that was recorded,** at every tick, so that a real ghost is never
+  taken for a missing one. That's tested with jumps, rolling back, being put back and random keys. So
+  are the figure keeping to your clock, and that your lap rides the same with a ghost as without.
+- **That 1,000 ghosts are quick.** test/many_ghosts.stet times the built game's start and a finish.
 - **The keys, the screen and saving,** including through a crash or with several copies at once.
   That includes reading the file at each finish, even when the disk is full or read-only.
-  So the verdict and the trace are proved as values, and their words and bars are tested.
+  So the verdict, the gap, the differences and the trace are proved as values, and their words and
+  bars are tested.
 
 Overflow and indexes are checked at run time, and the proofs are about calls that pass those checks.
 
@@ -91,6 +117,7 @@ Overflow and indexes are checked at run time, and the proofs are about calls tha
 | units, plaza, skater | The ground at each stage, and the physics |
 | skater_rules | The rules of motion that the physics is proved to keep |
 | lap, speed_trace | One timed ride, and its trace |
-| records, record_file | Best times, and their file |
+| ghost | A best lap ridden again, and how another compares with it |
+| records, record_file | Best times and their ghosts, and their file |
 | app, view, main | The game's state, its keys and screens, and the terminal |
 | scene, picture, chart, wording | Drawing |
