@@ -24,7 +24,9 @@ pub type App {
   claim every method except [judge] {
     identical(@records, old @records)
       and (if old @phase is :judging { self == old self })
-      and (if @phase is :finished(_) { @phase == old @phase and @lap == old @lap })
+      and (if @phase is :finished(_) {
+        @phase == old @phase and @lap == old @lap and @ghost == old @ghost
+      })
   }
 
   // The phase, which chooses the screen, is true to the lap.

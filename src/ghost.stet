@@ -8,7 +8,11 @@ import ./skater { Skater }
 // are quick to load, and a damaged one can't make the times unreadable.
 pub type Recording = Frozen<json.RawJson>
 
-pub fn recording_of(finished: Lap) -> Recording { Frozen.of(json.encode_raw(finished.moves)) }
+pub fn recording_of(finished: Lap) -> Recording {
+  claim json.try_decode<List<TimedMove>>(result.text()) == finished.moves
+
+  Frozen.of(json.encode_raw(finished.moves))
+}
 
 // `lap` is the ride as it ended, and `path` has the rider at each tick of it.
 pub type Ghost { pub readonly lap: Lap, path: Frozen<List<Skater>> }
