@@ -1,7 +1,10 @@
 # Notes
 
 ## Open questions
-None.
+- **What should a finish say when my last lap was on another stage?** The ticket makes the latest
+  finish my last lap, on whatever stage, but rule 6 compares a time only with times on the same stage.
+  The rule is kept, so that finish gets no line. The game could instead remember a last lap for each
+  stage, and compare with that, though it wouldn't always be the latest lap that I finished.
 
 ## Rules that must always hold
 1. **No free speed.** I only gain speed from a slope, or by changing my stance against the ground.
@@ -19,6 +22,9 @@ None.
    lap's ghost, with several copies, a failed save or a crash.
 9. **The fourteen differences add up to exactly the verdict's margin.**
 10. **A ghost, shown or hidden, never changes how my lap rides.**
+11. **The last lap's line gives exactly the difference between the two laps' times.**
+12. **That line changes nothing else.** The verdict, the hump differences, the best times and the
+    ghosts are just as they would be without it.
 
 ## Other rules
 - A lap begins at rest and crouched, on a ramp 1.35 m high. That slope is the only speed given.
@@ -85,3 +91,14 @@ None.
 - At 80 by 24, the results show all fourteen differences. On a smaller screen, the time results get
   only the rows that the other results can spare, and a number that doesn't fit is left out whole.
 - With ordinary ghosts on 1,000 stages, starting and finishing each take under half a second.
+
+## Other rules, for the last lap
+- After a finish, a line under the verdict says how much faster or slower I was than my last lap, and
+  what that took, or that the time was the same. It comes with the verdict, even if their margins match.
+- My last lap is the latest that I finished before this one in this run of this copy, whether or not
+  it set a best time or could be saved. It's never saved, so a run's first finish has no line.
+- If my last lap was on another stage, there's no line, by rule 6. Only finishing a lap replaces it,
+  and visiting another stage doesn't.
+- A stall or an abandoned lap gets no line, and leaves my last lap as it was.
+- At 80 by 24, the line fits with all the other results and a warning. It's shown only if every other
+  result still has its rows, with one for the trace's bars. A number that doesn't fit is left out whole.
