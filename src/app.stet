@@ -8,6 +8,11 @@ import ./records { Records, Ticks, Verdict, faster, is_verdict_on, standing_ghos
 // the game may have saved a faster time.
 pub type Phase = ready | riding | paused | judging | finished(Verdict) | stalled
 
+data LapTime { stage: Stage, ticks: Size }
+
+// `ticks_lost` is this lap's time minus the last one's, so it's negative for a faster lap.
+pub data LastLapGap { last_ticks: Size, ticks_lost: Int }
+
 pub type App {
   pub readonly records: Records,
   pub readonly lap: Lap,
@@ -15,6 +20,8 @@ pub type App {
   // The best lap on this stage. After a finish, it's the one that the verdict was judged against.
   pub readonly ghost: Ghost?,
   pub readonly shows_ghost: Bool = true,
+  // The latest lap that was finished before this one. It's never saved.
+  last_lap: LapTime? = none,
 }
   // No key gives the rider free speed: a lap goes on by its rules, or begins again from rest.
   claim every method { is_fair_change(old @lap, @lap) or is_fresh(@lap) }
@@ -54,11 +61,22 @@ pub type App {
 
   claim every method except [toggle_ghost] { @shows_ghost == old @shows_ghost }
 
+  // A finished lap becomes the last lap when another begins, and nothing else replaces it.
+  claim every method {
+    @last_lap
+      == if old @lap.outcome == some(:finished) and @lap != old @lap {
+        some(LapTime { stage: old @lap.plaza.stage, ticks: old @lap.ticks })
+      } else {
+        old @last_lap
+      }
+  }
+
 // The type's claims make that a fresh lap, on this stage's ground.
 spec fn App.is_ready_on(self, stage: Int) -> Bool { @phase is :ready and @lap.plaza.stage == stage }
 
 pub fn App.new(take saved: Records) -> App {
   claim result.records == saved and result.is_ready_on(saved.newest_stage())
+  claim result.last_lap is none
 
   place = Plaza(saved.newest_stage())
   App { ghost: saved.ghost_on(place), lap: Lap(place), records: saved }
@@ -213,6 +231,22 @@ pub fn App.time_differences(self) -> List<Int>? {
   if @phase is :finished(_) { @ghost?.differences(@lap) } else { none }
 }
 
+// How a finish compares with the last lap, if that was on the same stage.
+pub fn App.last_lap_gap(self) -> LastLapGap? {
+  // **A time is never compared with one from another stage.**
+  claim (result is not none)
+    == (@phase is :finished(_) and @last_lap is some(last) and last.stage == @lap.plaza.stage)
+
+  // **The margin is exactly the difference between the two laps' times.**
+  claim if result is some(gap) {
+    @last_lap?.ticks == gap.last_ticks and gap.last_ticks + gap.ticks_lost == @lap.ticks
+  }
+
+  last = try @last_lap
+  if @phase is not :finished(_) or last.stage != @lap.plaza.stage { return none }
+  LastLapGap { last_ticks: last.ticks, ticks_lost: @lap.ticks - last.ticks }
+}
+
 // Goes back to the top of the ramp, on the same stage.
 pub fn App.restart(edit self) {
   claim old @phase is :judging or @is_ready_on(old @lap.plaza.stage)
@@ -247,6 +281,10 @@ pub fn App.choose_stage(edit self, wanted: Int) {
 fn App.wait_at(edit self, stage: Stage) {
   proved require @records.has_reached(stage) and @phase is not :judging
   claim @is_ready_on(stage)
+
+  if @phase is :finished(_) {
+    @last_lap = LapTime { stage: @lap.plaza.stage, ticks: @lap.ticks }
+  }
 
   (@lap, @phase) = (Lap(Plaza(stage)), :ready)
   @ghost = @records.ghost_on(@lap.plaza)
