@@ -1,7 +1,8 @@
 // What the screen shows, and what each key does.
+import bytes { Bytes, encode_to, try_decode }
 import extra/term_ui as ui
 import extra/tui { Style }
-import ./app { App }
+import ./app { App, LastLapGap }
 import ./chart
 import ./ghost { lost_most, won_most }
 import ./lap { Lap }
@@ -21,6 +22,9 @@ const landing_ticks = 3 * ticks_per_second / 2
 
 const header_gap = 3
 const difference_gap = 3
+
+// These rows name the humps that won and lost the most time, and head the differences.
+const rows_above_table = 3
 
 // The results keep this many rows for the speed trace and its heading.
 const least_trace_rows = 4
@@ -165,10 +169,39 @@ fn verdict_text(verdict: Verdict) -> Text {
   }
 }
 
+fn last_lap_text(gap: LastLapGap) -> Text {
+  if gap.ticks_lost == 0 { return "The same time as your last lap." }
+  pace = if gap.ticks_lost > 0 { "slower" } else { "faster" }
+  "{seconds(gap.ticks_lost.abs())} {pace} than your last lap ({seconds(gap.last_ticks)})."
+}
+
+type Room { has_spare_row: Bool = false }
+
+Room is Bytes
+
+// The last lap's line gets a row only if all the other results can spare one. That's measured below
+// the line, so it's kept for the next pass. A `with_size` around the summary would need no state,
+// but it would fill, and so give the verdict's rows to the keys on a very low screen.
 fn results(app: App) {
+  ui.with_state("results", "", Room {}, try_decode<Room>, encode_to<Room>, (edit room) => {
+    gap = if room.has_spare_row { app.last_lap_gap() } else { none }
+    summary(app, gap)
+    line_rows = if gap is none { 0 } else { 1 }
+    room.has_spare_row = details(app) + line_rows > 0
+
+    // A change makes the view run again before it's painted.
+    _ = ui.has_changed("room", "{room.has_spare_row}")
+  })
+}
+
+fn summary(app: App, last_lap_gap: LastLapGap?) {
   gains = app.lap.speed_trace.gains()
   ui.column(padding: (0, 1), () => {
     status(app)
+    if last_lap_gap is some(gap) {
+      number_line(last_lap_text(gap), style: time_style(gap.ticks_lost))
+    }
+
     number_line(
       if gave_most(gains) is some(i) {
         "▲ Hump {i + 1} gave the most: {signed_kmh(gains[i])} km/h."
@@ -185,16 +218,24 @@ fn results(app: App) {
       }
     )
   })
+}
 
+// Draws the rest of the results. Returns the rows that it could spare, or minus those it lacks.
+fn details(app: App) -> Int {
   differences = app.time_differences() else return speed_results(app.lap)
+  var spare_rows = 0
   ui.with_size((columns, rows) => {
-    time_results(differences, columns, rows - least_trace_rows)
-    speed_results(app.lap)
+    grid = Grid(differences, columns)
+    time_results(differences, grid, rows - least_trace_rows)
+    _ = speed_results(app.lap)
+    spare_rows = rows - least_trace_rows - rows_above_table - grid.rows()
   })
+
+  spare_rows
 }
 
 // Draws as many of its lines as there are `rows` for.
-fn time_results(differences: [Int], columns: Size, rows: Int) {
+fn time_results(differences: [Int], grid: Grid, rows: Int) {
   if rows < 2 { return }
   number_line(
     if won_most(differences) is some(i) {
@@ -212,18 +253,28 @@ fn time_results(differences: [Int], columns: Size, rows: Int) {
     }
   )
 
-  if rows < 4 { return }
+  if rows <= rows_above_table { return }
   ui.label("Each hump's time minus the ghost's, so + is slower:", style: Style { dim: true })
-  difference_table(differences, columns, rows - 3)
+  difference_table(differences, grid, rows - rows_above_table)
 }
 
-fn difference_table(differences: [Int], columns: Size, rows: Int) {
+// The differences, laid out for a width.
+type Grid { cells: List<Text>, per_row: Size }
+
+fn Grid.new(differences: [Int], columns: Size) -> Grid {
   amounts = differences.map(difference => signed_seconds(difference))
-  widest = amounts.map(amount => amount.size).max() else return
+  widest = amounts.map(amount => amount.size).max() else panic("a plaza has humps")
   cells = List.filled_by(amounts.size, i => "{i + 1}: ".pad_start(4) + amounts[i].pad_start(widest))
-  per_row = (columns + difference_gap) / (cells[0].size + difference_gap)
-  if per_row == 0 { return }
-  for row in 0..min(cells.size.ceil_div(per_row), rows) {
+  Grid { per_row: (columns + difference_gap) / (cells[0].size + difference_gap), cells }
+}
+
+fn Grid.rows(self) -> Int {
+  if @per_row == 0 { 0 } else { @cells.size.ceil_div(@per_row) }
+}
+
+fn difference_table(differences: [Int], grid: Grid, rows: Int) {
+  Grid { cells, per_row } = grid
+  for row in 0..min(grid.rows(), rows) {
     ui.row(
       gap: difference_gap,
       () => for i in row * per_row..min((row + 1) * per_row, cells.size) {
@@ -233,13 +284,21 @@ fn difference_table(differences: [Int], columns: Size, rows: Int) {
   }
 }
 
-fn speed_results(ended: Lap) {
+// Returns the rows that it could spare, or minus those it lacks.
+fn speed_results(ended: Lap) -> Int {
   top_speed = ended.speed_trace.speeds.max() else 0
   number_line(
     "Speed across the plaza, at most {kmh(top_speed)} km/h, and each hump's gain:",
     style: Style { dim: true },
   )
-  speed_chart(ended, :fill)
+
+  var rows_with_heading = 0
+  ui.with_size((_, rows) => {
+    speed_chart(ended, :fill)
+    rows_with_heading = rows + 1
+  })
+
+  rows_with_heading - least_trace_rows
 }
 
 // Like a label, but it's never cut short in the middle of a number.

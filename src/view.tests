@@ -743,4 +743,138 @@ test "all fourteen differences fit beside a warning, even after a lap of over 1,
     .text()
   game.expect_whole_lines()
   expect game.differences().size == 14 and game.screen.contains("│14")
+  expect game.last_lap_line() is not none
+}
+
+// Returns the line about the last lap, which has to be just under the verdict.
+fn Game.last_lap_line(self) -> Text? {
+  lines = @screen.lines()
+  row = try lines.find_where(line => line.contains("last lap"))
+  expect lines[row - 1].starts_with("Across in")
+  "{lines[row].trim_end()}"
+}
+
+fn Game.finish_again(edit self, rider: Rider) {
+  @press("r")
+  @finish(rider)
+}
+
+test "the results say how I did against my last lap, and the differences stay against the best" {
+  var game = Game()
+  game.finish(:good)
+  expect game.last_lap_line() is none
+  game.finish_again(:jumping)
+  expect game.screen.contains("That's 2.23 s behind this stage's best.")
+  expect game.last_lap_line() == "2.23 s slower than your last lap (22.36 s)."
+  game.finish_again(:late)
+  expect game.last_lap_line() == "1.23 s faster than your last lap (24.59 s)."
+  game.expect_results_of_late_against_good()
+}
+
+test "the last lap's line is shown even when it has the verdict's margin" {
+  var game = against(:late)
+  game.finish(:late)
+  expect game.screen.contains("That ties this stage's best.")
+  expect game.last_lap_line() == "The same time as your last lap."
+  game.finish_again(:good)
+  expect game.screen.contains("That's a new best for this stage, by 1.00 s!")
+  expect game.last_lap_line() == "1.00 s faster than your last lap (23.36 s)."
+}
+
+test "a stall or an abandoned lap gets no line, and doesn't make the game forget my last lap" {
+  var game = against(:jumping)
+  game.press("\r")
+  while game.app.phase is :riding { game.app.tick() }
+  game.press("")
+  expect game.screen.contains("Stalled") and game.last_lap_line() is none
+  game.press("r")
+  game.ride_until(:good, 500)
+  game.press("r")
+  expect game.last_lap_line() is none
+  game.finish(:late)
+  expect game.last_lap_line() == "1.23 s faster than your last lap (24.59 s)."
+}
+
+test "my last lap outlasts a look at another stage, and another copy's lap doesn't replace it" {
+  var game = Game()
+  game.finish(:jumping)
+  game.press("\r" + left)
+  game.finish(:late, against(:good).app.records)
+  expect game.screen.contains("That's 1.00 s behind this stage's best.")
+  expect game.last_lap_line() == "1.23 s faster than your last lap (24.59 s)."
+}
+
+test "there's no line if my last lap was on another stage" {
+  var game = Game()
+  game.finish(:good)
+  game.press("\r")
+  game.ride()
+  expect game.screen.contains("the time to beat") and game.last_lap_line() is none
+}
+
+// Returns the rows that have words or numbers, which leaves out the trace's bars.
+fn Game.written_lines(self) -> List<Text> {
+  @screen.lines()
+    .filter(line => line.bytes.any(byte => byte.is_letter() or byte.is_digit()))
+    .map(line => "{line}")
+}
+
+test "the last lap's line is the first to go on a low screen, and changes no other result" {
+  var game = Game(), times = records.Records.new()
+  has_ghost = each(true, false)
+  if not has_ghost { _ = times.add(1, 2000) }
+  game.app = App(times)
+  game.app.choose_stage(1)
+  game.finish(:good)
+
+  // This one has the same best time and ghost, but no last lap.
+  var restarted = Game()
+  restarted.app = App(game.app.records)
+  restarted.app.choose_stage(1)
+  restarted.finish(:recovering)
+  game.finish_again(:recovering)
+
+  // At 40 columns the keys take two rows, and the differences seven.
+  (columns, line, rows_with_ghost, rows_without) = each(
+    (80, "67.35 s slower than your last lap (22.36 s).", 18, 12),
+    (40, "67.35 s slower than your last lap (…", 23, 13),
+  )
+
+  // The screen shrinks to nothing, and grows again.
+  for step in -24..=24 {
+    rows = step.abs()
+    game.session.resize((columns, rows))
+    restarted.session.resize((columns, rows))
+    game.press("")
+    restarted.press("")
+    if rows < if has_ghost { rows_with_ghost } else { rows_without } {
+      expect game.screen == restarted.screen
+    } else {
+      var expected = restarted.written_lines()
+      expected.insert(2, line)
+      expect game.written_lines() == expected and game.screen.contains("▃")
+      expect game.differences().size == if has_ghost { 14 } else { 0 }
+    }
+  }
+}
+
+test "a very low screen shows the verdict before the keys" {
+  var game = against(:good)
+  game.finish(:late)
+  game.session.resize((80, 4))
+  game.press("")
+  expect game.screen.contains("That's 1.00 s behind this stage's best.")
+}
+
+test "a narrow screen leaves the last lap's numbers out whole" {
+  var game = against(:good)
+  game.finish(:recovering)
+  for columns in 1..=44 {
+    game.session.resize((columns, 80))
+    game.press("")
+    line = game.screen.lines()[3]
+    digits = line.bytes.filter(byte => byte.is_digit())
+    expect digits
+      == (if columns < 6 { "" } else if columns < 41 { "6735" } else { "67352236" }).bytes
+  }
 }
