@@ -1,5 +1,5 @@
 // What the screen shows, and what each key does.
-import bytes { Bytes, encode_to, try_decode }
+import bytes { encode_to, try_decode }
 import extra/term_ui as ui
 import extra/tui { Style }
 import ./app { App, LastLapGap }
@@ -175,22 +175,18 @@ fn last_lap_text(gap: LastLapGap) -> Text {
   "{seconds(gap.ticks_lost.abs())} {pace} than your last lap ({seconds(gap.last_ticks)})."
 }
 
-type Room { has_spare_row: Bool = false }
-
-Room is Bytes
-
 // The last lap's line gets a row only if all the other results can spare one. That's measured below
 // the line, so it's kept for the next pass. A `with_size` around the summary would need no state,
 // but it would fill, and so give the verdict's rows to the keys on a very low screen.
 fn results(app: App) {
-  ui.with_state("results", "", Room {}, try_decode<Room>, encode_to<Room>, (edit room) => {
-    gap = if room.has_spare_row { app.last_lap_gap() } else { none }
+  ui.with_state("results", "", false, try_decode<Bool>, encode_to<Bool>, (edit has_spare_row) => {
+    gap = if has_spare_row { app.last_lap_gap() } else { none }
     summary(app, gap)
     line_rows = if gap is none { 0 } else { 1 }
-    room.has_spare_row = details(app) + line_rows > 0
+    has_spare_row = details(app) + line_rows > 0
 
     // A change makes the view run again before it's painted.
-    _ = ui.has_changed("room", "{room.has_spare_row}")
+    _ = ui.has_changed("room", "{has_spare_row}")
   })
 }
 
