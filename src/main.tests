@@ -443,3 +443,97 @@ test "of copies that finish together, the ghost is the lap that was told it's th
     expect apps[1 - winner].ghost?.lap == apps[winner].lap
   })
 }
+
+// Returns the screen as it's drawn at 80 columns, with any warning.
+fn State.screen(take self, rows: Int) -> Text {
+  var session = ui.Session.new((80, rows))
+  edit state = self
+  session
+    .render((edit provider) => with ui.View = edit provider {
+      view.show(edit state.app)
+      if not state.warning.is_empty() { view.warn(state.warning) }
+    })
+    .text()
+}
+
+test "my last lap isn't kept between runs" {
+  run_as_written()
+  var first = started()
+  first.finish(:jumping)
+  var second = started()
+  second.finish(:late)
+  screen = second.screen(24)
+  expect screen.contains("a new best for this stage, by 1.23 s!")
+    and not screen.contains("last lap")
+}
+
+test "a lap that another copy saves during mine isn't my last lap" {
+  run_as_written()
+  var ours = started()
+  ours.finish(:jumping)
+  ours.app.next_lap()
+  ours.app.choose_stage(1)
+  ours.ride(:late)
+  var theirs = started()
+  theirs.finish(:good)
+  ours.save_and_judge()
+  expect ours.screen(24).contains(
+    "That's 1.00 s behind this stage's best.\n1.23 s faster than your last lap (24.59 s).\n"
+  )
+}
+
+test "a lap that couldn't be saved is my last lap, and its line gives way on a low screen" {
+  run_as_written()
+  Fs.free_bytes = 0
+  var state = started()
+  state.finish(:good)
+  state.finish(:recovering)
+  screen = state.screen(24)
+  expect screen.lines()[3] == "67.35 s slower than your last lap (22.36 s)."
+  expect screen.lines()[10..13].join("\n").count(" s") == 14
+  for words in ["█", "│14▼", "+2.2 -4.0", "q quit", "Your times aren't saved", "disk is full"] {
+    expect screen.contains(words)
+  }
+
+  expect not screen.contains("…")
+
+  // This is the screen from before there was such a line.
+  expect state.screen(12).trim_end() == """
+    Buckled Plaza   Stage 1 of 2   Best 22.36 s                  31.8 km/h   89.71 s
+
+    Across in 89.71 s. That's 67.35 s behind this stage's best.
+    ▲ Hump 6 gave the most: +10.8 km/h.
+    ▼ Hump 14 took the most: -4.0 km/h.
+
+    Speed across the plaza, at most 36.5 km/h, and each hump's gain:
+    │1   │2   │3    │4   │5    │6▲   │7   │8    │9   │10    │11   │12   │13  │14▼
+    -1.4 -1.2 -1.1  +0.6 +0.3  +10.8 -0.1 +2.2  +1.7 +1.9   +2.3  -0.2  +2.2 -4.0
+    enter let the roots grow  r ride this stage again  q quit
+    Your times aren't saved: "/home/.local/state/buckled-plaza/records.json": the
+    disk is full
+    """
+}
+
+test "two laps from the keyboard are compared, if the line fits beside the warning" {
+  run_as_written()
+  set_time_limit(120s)
+  Fs.free_bytes = 0
+  (rows, fits) = each((24, true), (20, true), (19, false))
+  Terminal.rows = rows
+  type_a_lap(1s)
+  Stdin.after(31s, "r")
+  type_a_lap(32s)
+  Stdin.after(63s, "q")
+  (screens, _) = tasks.all(
+    () => {
+      _ = tasks.sleep(54s)
+      watch_screen(5s)
+    },
+    () => main(),
+  )
+
+  results = screens.last() else panic("nothing was drawn")
+  expect results.contains("That ties") and results.contains("Your times aren't saved")
+  expect results.contains("The same time as your last lap.") == fits
+  expect fits or screens.all(screen => not screen.contains("last lap"))
+}
