@@ -27,6 +27,10 @@ The lap that sets a stage's best time becomes its ghost, a purple figure that ri
 next time. After each hump you're told how far ahead or behind you are, and the results show the
 seconds that each hump won or lost. A time from before there were ghosts has none until you beat it.
 
+Under the verdict, the results say how much faster or slower you were than your last lap, which is
+the latest that you finished since starting the game. There's no such line if that lap was on another
+stage, or if the screen is too low for all the results.
+
 Best times and their ghosts are saved in `buckled-plaza/records.json`, under `$XDG_STATE_HOME` or
 `~/.local/state`. Delete that file to take the roots back to the first stage. Copies of the game that
 run at the same time share it, and each picks up the others' times whenever it finishes a lap. Once
@@ -78,6 +82,12 @@ These hold for every move and every tick, in the game's state (`App`) and all th
   largest, and the earliest of equal ones.
 - Hiding or showing the ghost leaves your lap and the ghost as they were.
 
+**The last lap**
+- The game starts with no last lap. A finished lap becomes it when another begins, and nothing else
+  replaces it: not a stall, an abandoned lap or another copy's time.
+- A finish is compared with it just when both were on the same stage, and the margin is exactly the
+  difference between their times.
+
 **The trace**
 - Each place has the speed of the tick that first reached it, and is never rewritten.
 - So has each hollow, with the board's height counted as speed. A jump that's still in the air never
@@ -106,8 +116,8 @@ These hold for every move and every tick, in the game's state (`App`) and all th
 - **That 1,000 ghosts are quick.** test/many_ghosts.stet times the built game's start and a finish.
 - **The keys, the screen and saving,** including through a crash or with several copies at once.
   That includes reading the file at each finish, even when the disk is full or read-only.
-  So the verdict, the gap, the differences and the trace are proved as values, and their words and
-  bars are tested.
+  So the verdict, the gap, the differences, the last lap's margin and the trace are proved as values,
+  and their words and bars are tested. So is that the last lap's line displaces no other result.
 
 Overflow and indexes are checked at run time, and the proofs are about calls that pass those checks.
 
