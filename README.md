@@ -40,72 +40,79 @@ If `records.json` is a link that leads out of its folder, the game refuses it as
 and doesn't start. To keep the times elsewhere, link the `buckled-plaza` folder instead.
 
 ## What's proved
-These hold for every move and every tick, in the game's state (`App`) and all that's inside it.
+These hold for every move and every tick. They're about the values that the game works out. Reading
+the keys, drawing the screen and using the file are only tested.
 
 **Speed**
 - A lap begins at rest on the ramp, and the board only moves as the clock runs.
-- In a tick, speed is gained only by losing height, by standing up in a hollow or by crouching over
-  a crest, whichever way you're rolling. A pump adds at most its 2 cm as a share of the curve's
-  radius, which is never over 2%. On level tiles or in the air it adds nothing.
-- A jump needs a crouch on the ground. It adds speed straight up and no other way, in proportion to
-  the crouch, and 2.8 m/s at most.
-- A landing keeps no more than the motion along the surface, and all of that on a downward slope.
-  That's ground which falls the way that the board was flying, or either way after a hop straight up.
-- After a jump that lands anywhere else, the board has no more speed and height together than it
-  had before the jump. That includes all ground that rises ahead of it, even if it bounces back. At
-  worst it's put back where it jumped, at rest.
+- Apart from a jump, you gain speed only by losing height, by standing up in a hollow or by crouching
+  over a crest, whichever way you're rolling.
+- A pump adds at most 2% to your speed in a tick, which is a hundredth of a second. The gentler the
+  curve, the lower that limit. On level tiles or in the air it adds nothing.
+- A jump needs a crouch on the ground. It adds speed only straight up, in proportion to the crouch,
+  and 2.8 m/s at most.
+- A landing keeps no more than the motion along the surface, and all of that on a downward slope. A
+  slope is downward if it falls by at least 1 in 20 in the direction that the board was flying, or
+  in either direction after a hop straight up.
+- A jump that lands anywhere else leaves you with no more speed and height together than you had
+  before it. That includes all ground that rises ahead of you, even if you bounce back.
 
 **Stages and times**
 - A stage always has the same ground, and that doesn't change as a lap is ridden.
-- Restarting, choosing a stage and letting the roots grow each begin a fresh lap and keep the best
-  times. That lap is on the same stage, the chosen one and the next one (if there is one). No stage
-  can be ridden before it's been reached.
+- Restarting begins a fresh lap on the same stage, choosing a stage begins one there, and letting the
+  roots grow begins one on the next stage, if there is one. Each keeps the best times.
+- No stage can be ridden before it's been reached.
 - A lap sets a time only by finishing, and only on the stage that was ridden. No other lap can begin
-  until it's been judged.
+  until it has its verdict.
 - The verdict and its margin come from the faster of two bests on that stage: the one that this copy
-  knew, and the one that was found in the file. So a lap is never called the best if a time as fast
-  was found. All the times that were found are taken in. Finding them is only tested.
-- Adding or merging times never loses a best time or makes one slower.
+  of the game knew, and the one that it found in the file. So a lap is never called the best if a
+  time as fast was found.
+- After a finish, this copy has the fastest time for every stage, out of its own, those that it found
+  and the new lap's. None of its best times is ever lost or made slower.
 
 **The ghost**
-- A lap records every move that changes it. Those moves become the stage's ghost just when the lap
-  beats both the best that this copy knew and the one that was found in the file.
-- Adding or merging times keeps each with its own ghost, or its lack of one. Of equal times, the one
-  from the file stands.
+- A lap records every move that changes it. Those moves become the stage's ghost if the lap is the
+  new best, and never otherwise.
+- When this copy takes in the file's times, each keeps its own ghost, or its lack of one. Of equal
+  times, the file's stands.
 - The ghost that you race is replayed from the moves that are kept with that stage's best time. That
   it crosses the stage in exactly that time is checked at every replay.
 - A hump is crossed at the tick that first reaches the hollow after it, and that's never rewritten.
   The gap is your clock minus the ghost's at your latest crossing.
-- After a finish, the ghost is the one kept with the time that the verdict was judged against. Each
-  difference is your time on a hump minus that ghost's, and they add up to exactly the verdict's margin.
-- Of those differences, the ones picked as winning and losing the most are the smallest and the
-  largest, and the earliest of equal ones.
+- The results use the ghost of the time that the verdict was judged against. Each difference is your
+  time on a hump minus that ghost's, and they add up to exactly the verdict's margin.
+- The humps that are picked as winning and losing the most time have the smallest and the largest
+  difference. Of equal ones, the earliest is picked.
 - Hiding or showing the ghost leaves your lap and the ghost as they were.
 
 **The last lap**
-- The game starts with no last lap. A finished lap becomes it when another begins, and nothing else
-  replaces it: not a stall, an abandoned lap or another copy's time.
-- A finish is compared with it just when both were on the same stage, and the margin is exactly the
-  difference between their times.
+- The game starts with no last lap. A lap that you finish becomes the last lap when you begin another.
+  Nothing else replaces it: not a stall, an abandoned lap or another copy's time.
+- A finish is compared with the last lap if both were on the same stage, and never otherwise. The
+  margin is exactly the difference between their times.
 
 **The trace**
-- Each place has the speed of the tick that first reached it, and is never rewritten.
-- So has each hollow, with the board's height counted as speed. A jump that's still in the air never
-  counts for more than the board had before it.
-- A hump's gain is the difference between its two hollows, a stall ends the furthest hump at no
-  speed, and a finished lap has a gain for every hump.
-- Of those gains, the ones picked as giving and taking the most are the largest and the smallest.
+- Every 25 cm, it records your speed when you first get there, and never rewrites it. So it leaves out
+  your speed over ground that you ride again after rolling back.
+- It does the same at each hollow that you roll through. If you fly over one, your height counts as
+  speed, and only an upper limit is proved: it never counts for more than you had before taking off.
+- A hump's gain is the speed at the hollow after it minus the speed at the hollow before it. A
+  finished lap has a gain for every hump. After a stall, the furthest hump ends at no speed.
+- The humps that are picked as giving and taking the most have the largest and the smallest gain.
+
+Overflow and indexes are checked at run time, and the proofs are about calls that pass those checks.
 
 ## What's only tested
-- **That you get the speed that you've earned.** For a rolling or flying board, the proofs only set
-  upper limits. The pump's formula is proved, but that a ride really gains by it is tested. So are
-  friction, how far the board goes in a tick, being thrown off a crest and when a lap stalls.
+- **That you get the speed that you've earned.** For rolling, flying and landing flat or uphill, the
+  proofs only set upper limits. The pump's formula is proved, but that a ride really gains by it is
+  tested. So are friction, how far the board goes in a tick, being thrown off a crest, when a lap
+  stalls, and when you're put back where you jumped.
 - **The ground's shape.** The proofs take its heights, slopes and curves as given. That they agree
   with each other is tested, as is that the roots grow slowly and spoil an old rhythm, and that a
   sample of stages up to the last can be crossed.
 - **That a hop which lands flat or uphill is no faster than rolling,** and doesn't get you over a
-  hump that you're too slow for. That's tested on three stages. So, on one, is that the trace counts
-  a jump over a hollow as if you had rolled. The proofs alone would let a jump skip friction.
+  hump that you're too slow for. The proofs alone would let a jump skip friction. Both are tested on
+  three stages. That the trace counts a jump over a hollow as if you had rolled is tested on one.
 - **That saved times stay fair.** The file doesn't say which physics set them. Instead,
   src/saved_times.tests pins the ground, and every tick of laps with each kind of takeoff and
   landing. A change that none of those laps meets would pass it. Times from earlier versions are
@@ -114,12 +121,10 @@ These hold for every move and every tick, in the game's state (`App`) and all th
   taken for a missing one. That's tested with jumps, rolling back, being put back and random keys. So
   are the figure keeping to your clock, and that your lap rides the same with a ghost as without.
 - **That 1,000 ghosts are quick.** test/many_ghosts.stet times the built game's start and a finish.
-- **The keys, the screen and saving,** including through a crash or with several copies at once.
-  That includes reading the file at each finish, even when the disk is full or read-only.
-  So the verdict, the gap, the differences, the last lap's margin and the trace are proved as values,
-  and their words and bars are tested. So is that the last lap's line displaces no other result.
-
-Overflow and indexes are checked at run time, and the proofs are about calls that pass those checks.
+- **That times and ghosts are saved, and found again at each finish.** That's tested with a crash,
+  several copies at once, and a disk that's full or read-only.
+- **The keys and the screen:** that each key makes its move, that the words and bars show the proved
+  values, and that the last lap's line pushes no other result off the screen.
 
 ## The code
 | In src/ | |
