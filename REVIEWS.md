@@ -1,5 +1,58 @@
 # Reviews
 
+## 2027-01-09, at c720362
+A second review of the same code, where the first didn't look. One small bug, in the physics. The
+first review's bug, below, is still there.
+
+### Bug: a small hop in a hollow pays off, though it lands flat or uphill
+- **Input:** on stage 1, press Enter, and then only w at 9.76 s, Space and s together at 9.96 s, and
+  w at 10.04 s. That's standing up in the hollow before hump 4, a hop, a crouch in the air, and
+  standing up again.
+- **Right answer:** the rider is no faster than pumping without the hop could make them. SPEC.md says
+  "Jumps pay off only when the board lands along a downward slope", and so does rule 4 in NOTES.md.
+  The same trick over a crest was mended as a bug in 6f60fe1. With no hop, the best time to stand up
+  is 9.78 s, and that crosses hump 4's crest at 5.7 km/h.
+- **What it did:** it said "Landed uphill, and kept 14.8 of 15.0 km/h.", and crossed the crest at
+  6.0 km/h. With a second hop, it was 6.1.
+- **It sets best times.** The lap below has 14 hops, which all land flat or uphill, and the built game
+  saved it as 21.53 s. The fastest lap that my search found with no jump was 22.11 s, though that
+  search wasn't exhaustive. Each key follows the clock's hundredths, and j is Space.
+
+      144w 164j 164s 172w 178j 178s 182j 182s 190w 262s 360w 382j 382s 386w 388j 388s 392w 394j 394s
+      398w 460s 554w 576j 576s 580w 582j 582s 586w 588j 588s 592w 650s 738w 760j 760s 764w 766j 766s
+      770w 822s 912w 934j 934s 938w 940j 940s 944w 992s 1082w 1166s 1226w 1248j 1248s 1252w 1296s
+      1364w 1422s 1478w 1532s 1600w 1660s 1726w 1786s 1838w 1890s 1944w 1982s 2040w 2074s 2102w
+      2122s 2134w 2146s 2150w
+
+- **It takes quick fingers.** A script pressed these keys. With s 0.02 s after Space, the first input
+  gives only 5.8 km/h, and with 0.08 s I found no gain. No claim is false, since each landing keeps
+  to its limit.
+
+### For the owner to decide
+1. **Whether that bug is worth mending.** NOTES.md also says that a change of stance in the air "gains
+   and loses nothing", and that a change to the physics has to set saved times and ghosts aside.
+2. **A narrow screen cuts numbers before and during a lap.** NOTES.md promises whole numbers only in
+   the header and the results. On stage 2, 29 columns give "The roots have grown. Hump 1…" for hump
+   12. At 34 columns, the landing above reads "Landed uphill, and kept 14.8 of 1…".
+3. **On a small screen, the warning that times aren't saved crowds out the plaza.** It stays for the
+   next lap, and wraps. At 24 by 16 it took five rows, and left two for the picture and its strip.
+
+### What I tried
+- **Searching for the fastest keys,** on a scratch copy of the physics: with no jumps, with only flat
+  or uphill landings, and with any jumps. I rode the bug's keys in the built game, on a terminal.
+- **Real failures of a save:** a limit on file size that stopped the write, and nine kills during or
+  just after a save of 300,000 times. The file was always whole, and the game warned of the failed write.
+- **A copy frozen in mid-save, and then killed.** Another copy warned that the file was busy, rode on
+  at full speed, and saved its time and ghost when it quit.
+- **The version from before ghosts, running beside this one.** Its time was kept without a ghost. Once
+  this one had saved, it warned, exited with 1 and left the file alone, as README.md says.
+- **The terminal:** Ctrl-Z and `fg` in a shell, Ctrl-\, Escape, pasted text, the arrows' other codes,
+  and the results with a warning at seven sizes. The clock kept real time at 320 by 90, and ran at
+  three quarters of that at 500 by 140. Capital letters do nothing, so Caps Lock turns off w and s.
+- **Starting up:** no `HOME`, no `TERM`, unknown arguments, and an `XDG_STATE_HOME` that's relative,
+  isn't a folder, or has a space, an accent or `..` in it.
+- I didn't try a real full disk, a power cut, or a folder that the user may not write to.
+
 ## 2027-01-09, at e9eddf0
 One small bug, in the drawing. I found no wrong time, verdict, ghost or last lap's line, and no panic.
 
