@@ -1,5 +1,6 @@
-import ./riders { Rider, pump, ride }
+import ./riders { Rider, many_hops, one_hop, pump, ride, ride_by_keys }
 import ./units { centimeter, meter }
+import ./wording { kmh }
 
 test "pumping in rhythm crosses the plaza, and better timing is faster" {
   good = ride(Plaza(1), current => pump(current))
@@ -70,6 +71,22 @@ test "hops that all land flat or uphill don't beat pumping alone" {
   expect slopes.size >= takeoffs.size and not slopes.first_items(takeoffs.size).has(:downward)
   expect hopped.outcome == :finished
   expect hopped.ticks >= ride(Plaza(1), current => pump(current)).ticks
+}
+
+fn on_fourth_crest(keys: Str) -> Lap {
+  ride_by_keys(keys, current => current.skater.x() >= current.plaza.humps[3].crest)
+}
+
+test "a hop in a hollow with a crouch in the air is no faster than the best single stand" {
+  (hopped, stood) = (on_fourth_crest(one_hop), on_fourth_crest("978w"))
+  expect hopped.outcome is none and hopped.last_landing is some((Landing { slope: :rising, .. }, _))
+  expect kmh(stood.skater.speed()) == "5.7"
+  expect hopped.skater.speed() <= stood.skater.speed()
+}
+
+test "a lap of such hops doesn't beat pumping alone" {
+  ended = ride_by_keys(many_hops, _ => false)
+  expect ended.outcome == :stalled or ended.ticks > Rider.good.ticks
 }
 
 test "whatever is pressed, a lap that's then left alone comes to an end" (

@@ -1,5 +1,5 @@
 // Players for the tests.
-import ./lap { Lap, Move }
+import ./lap { Lap, Move, TimedMove }
 import ./plaza { Plaza }
 import ./units { meter }
 
@@ -63,3 +63,43 @@ pub fn Rider.move(self, current: Lap) -> Move {
     :recovering => recover(current)
   }
 }
+
+// Each key follows the clock's hundredths at which it's pressed, and j is Space: "976w 996j 996s".
+pub fn moves_of(keys: Str) -> List<TimedMove> {
+  keys.words().map(word => TimedMove {
+    tick: word[..word.size - 1].to_int() else panic("{word} has no time"),
+    move: match word[word.size - 1..] {
+      "w" => :stand
+      "s" => :crouch
+      "j" => :jump
+      else => panic("{word} has no key")
+    },
+  })
+}
+
+// Rides stage 1 by these keys, until the lap is over or `is_far_enough`.
+pub fn ride_by_keys(keys: Str, is_far_enough: fn(Lap) -> Bool) -> Lap {
+  moves = moves_of(keys)
+  var current = Lap(Plaza(1))
+  while current.outcome is none and not is_far_enough(current) {
+    for timed in moves {
+      if timed.tick == current.ticks { current.make_move(timed.move) }
+    }
+
+    current.tick()
+  }
+
+  current
+}
+
+// Stands up in the hollow before hump 4, hops, crouches in the air and stands up again.
+pub const one_hop = "976w 996j 996s 1004w"
+
+// A lap with fourteen such hops. It took 21.53 s when a crouch in the air was free.
+pub const many_hops = """
+  144w 164j 164s 172w 178j 178s 182j 182s 190w 262s 360w 382j 382s 386w 388j 388s 392w 394j 394s
+  398w 460s 554w 576j 576s 580w 582j 582s 586w 588j 588s 592w 650s 738w 760j 760s 764w 766j 766s
+  770w 822s 912w 934j 934s 938w 940j 940s 944w 992s 1082w 1166s 1226w 1248j 1248s 1252w 1296s
+  1364w 1422s 1478w 1532s 1600w 1660s 1726w 1786s 1838w 1890s 1944w 1982s 2040w 2074s 2102w
+  2122s 2134w 2146s 2150w
+  """
