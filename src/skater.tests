@@ -245,6 +245,141 @@ test "a hop doesn't undo a crouch for free: both, on the way up a hump, never be
   expect compared > 100
 }
 
+// Rides out of a hollow's curve, with `legs` called at every tick. Returns the energy just before
+// and just after `exit`, unless the board turns back or a jump lands on a downward slope.
+fn Skater.energies_at(
+  take self,
+  place: Plaza,
+  exit: Length,
+  legs: fn(edit Skater, Int),
+) -> (Int, Int)? {
+  direction = (exit - @x()).sign()
+  var tick = 0, before = 0
+  while (exit - @x()) * direction > 0 or @motion is :flying(_) {
+    if @speed() * direction <= 0 { return none }
+    before = @energy(place)
+    legs(edit self, tick)
+    if @step(place) is some(landing) and landing.slope is :downward { return none }
+    tick += 1
+  }
+
+  (before, @energy(place))
+}
+
+test "no hops in a hollow beat the best single stand, wherever the rider crouches and stands" {
+  place = Plaza(each(1, plaza.last_stage))
+  hollow = place.humps[each(1, 3, 9)].from
+  direction = each(1, -1)
+  entering = rolling_at(hollow - direction * meter, direction * each(4, 6) * meter, :crouched)
+  exit = hollow + direction * 150 * centimeter
+  var best = 0, compared = 0
+  for stand_at in 0..30 {
+    (before, _) = entering.energies_at(place, exit, (edit rider, tick) => {
+      if tick == stand_at { rider.take_stance(:standing) }
+    }) else panic("it didn't get through")
+
+    best = max(best, before)
+  }
+
+  for stand_at in 0..20 by 2 {
+    for first_hop in stand_at + 14..stand_at + 24 {
+      for (hops, period, crouch_ticks) in [(1, 12, 8), (1, 8, 4), (3, 6, 4), (5, 4, 2)] {
+        (_, after) = entering.energies_at(place, exit, (edit rider, tick) => {
+          since = tick - first_hop
+          is_hopping = 0 <= since < hops * period
+          if is_hopping and since % period == 0 { rider.jump(place) }
+          is_crouching = tick < stand_at or is_hopping and since % period < crouch_ticks
+          rider.take_stance(if is_crouching { :crouched } else { :standing })
+        }) else continue
+
+        expect after <= best
+        compared += 1
+      }
+    }
+  }
+
+  expect compared > 100
+}
+
+// Flies until the board lands, and crouches at the ticks that `is_crouching` picks. Also returns
+// each place where the rider sank over a hollow.
+fn Skater.fly_with_legs(
+  edit self,
+  place: Plaza,
+  is_crouching: fn(Int) -> Bool,
+) -> (Landing, List<Length>) {
+  var sank_at = List<Length>()
+  for tick in 0..500 {
+    (x, depth) = (@x(), @depth)
+    @take_stance(if is_crouching(tick) { :crouched } else { :standing })
+    landing = @step(place)
+    if @depth > depth and place.ground_at(x).bend > 0 { sank_at.push(x) }
+    if landing is some(landed) { return (landed, sank_at) }
+  }
+
+  panic("it never landed")
+}
+
+// The energy that a rider on the ground loses, by sinking for a tick at each of these places.
+fn loss_on_ground(from: Roll, place: Plaza, sank_at: [Length]) -> Int? {
+  var roll = from, loss = 0
+  for spot in sank_at {
+    if (spot - roll.x) * from.speed > 0 { roll = try roll.coasted_to(place, spot) }
+
+    // The last tick may have rolled past the spot, so the speed there comes from the energy.
+    ground = place.ground_at(spot)
+    speed = (try Size.of(roll.energy(place) - 2 * gravity * ground.height)).isqrt()
+    lost = speed * speed - pumped(speed, ground.bend, -rise_per_tick).pow(2)
+    roll.speed = (try Size.of(roll.speed * roll.speed - lost)).isqrt() * from.speed.sign()
+    loss += lost
+  }
+
+  loss
+}
+
+test "a crouch in the air costs what it would on the ground, over a hollow and if the jump fails" {
+  place = Plaza(each(1, 10, plaza.last_stage))
+  direction = each(1, -1)
+
+  // The rider crouches at once, late, for one tick, or again and again.
+  (start, period, crouch_ticks) = each((0, 500, 500), (20, 500, 500), (3, 500, 1), (0, 8, 4))
+  var charged = 0, free = 0
+  for x in -3 * meter..plaza.finish by 83 * centimeter {
+    for speed in [2, 4, 6, 9].map(each => direction * each * meter) {
+      for depth in [1, 8, stroke_ticks] {
+        var still = Skater { ..rolling_at(x, speed, :crouched), depth }
+        still.jump(place)
+        var busy = copy still
+        plain = still.fly(place)
+        (landing, sank_at) = busy.fly_with_legs(
+          place,
+          tick => tick >= start and (tick - start) % period < crouch_ticks,
+        )
+
+        if plain.slope is :downward or plain.is_put_back or sank_at.is_empty() {
+          expect landing == plain and busy.motion == still.motion
+          free += 1
+          continue
+        }
+
+        // A board that's left at rest has paid all that it can.
+        if landing.speed_after == 0 { continue }
+
+        // The rider on the ground stands up too, which has its cost over a crest.
+        stood = pumped(speed, min(place.ground_at(x).bend, 0), depth * rise_per_tick)
+        loss = loss_on_ground(Roll { x, speed: stood }, place, sank_at) else panic("it stopped")
+
+        // The two differ a little, since that rider loses less to the air once they've slowed.
+        cost = still.energy(place) - busy.energy(place)
+        expect busy.x() == still.x() and (cost - loss).abs() <= loss / 50 + 2 * speed.abs()
+        charged += 1
+      }
+    }
+  }
+
+  expect charged > 50 and free > 500
+}
+
 test "a hop that ends higher than its speed could have climbed goes back to where it began" {
   // The first used to end 14 cm too high, and the second to roll on over the crest.
   (stage, x, speed) =
