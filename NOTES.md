@@ -1,10 +1,9 @@
 # Notes
 
 ## Open questions
-- **What should a finish say when my last lap was on another stage?** The ticket makes the latest
-  finish my last lap, on whatever stage, but rule 6 compares a time only with times on the same stage.
-  The rule is kept, so that finish gets no line. The game could instead remember a last lap for each
-  stage, and compare with that, though it wouldn't always be the latest lap that I finished.
+- **Should a crouch in the air also cost when a crest threw me off?** The ticket charges it only for
+  a jump, and keeps every other lap as it was. So after being thrown off, it's still free. Charging it
+  would be another change to the physics, and could cost some saved times their ghosts.
 
 ## Rules that must always hold
 1. **No free speed.** I only gain speed from a slope, or by changing my stance against the ground.
@@ -12,7 +11,8 @@
    the other way round slows me down.
 3. **A landing keeps just the motion along the surface.**
 4. **A jump pays off only if I land on a downward slope.** One that lands on ground rising ahead of
-   me never leaves me with more speed and height together than I had.
+   me never leaves me with more speed and height together than I had. One that lands flat or uphill
+   never pays off, whatever I do with my legs in the air.
 5. **The roots grow between laps, and never during one.** A stage is the same each time I ride it.
 6. **My time is compared only with times on the same stage,** and a best time is never lost or
    replaced by a slower one. I'm never told that a lap is my best when a time as fast was already
@@ -31,30 +31,35 @@
 - Standing up or crouching takes 0.24 s, and gains most when it's centered on the hollow or crest.
 - The wheels and the air take a little speed all the time.
 - A jump is as strong as the crouch was deep, and leaves the rider standing. Space does nothing when
-  standing or in the air. The stance can be changed in the air, which gains and loses nothing.
-- A fast board is thrown off a sharp crest, and lands as a jump does. A crouch holds it down longer.
+  standing or in the air. The stance can be changed in the air, which never gains anything.
+- When a jump lands flat or uphill, any crouching in the air over a hollow, or over the ramp's curve,
+  costs the energy that it would have cost on the ground below. That comes off what the landing would
+  have kept, however hard it was. Any other change of stance in the air is free.
+- A fast board is thrown off a sharp crest, and lands as a jump does, but with no crouch to pay for. A
+  crouch holds it down longer.
 - A slope gentler than 1 in 20 counts as level. A landing's slope is judged in the direction that the
   board was flying across the plaza, whichever way it then rolls. A flight straight up and down has
   no direction, so it's judged by the way that the board rolls, and any real slope is downward.
 - A flat or uphill landing keeps the motion along the surface, but no more speed than rolling there
   would have, friction and all. If the jump began on a crest's curve, it also pays for standing up
-  there. A rider who couldn't have rolled there is put back at rest where they jumped, and is told so.
+  there. A rider who couldn't have rolled there, with the same crouching over hollows, is put back at
+  rest where they jumped, and is told so.
 - A payoff means speed or height. A little time saved in the air is allowed.
 - A board that can't clear a hump rolls back, and can be pumped out of the hollow. After 1.5 s at
   under 0.15 m/s it has stalled, which sets no time and doesn't grow the roots.
 - Any stage that has been reached can be ridden again. Finishing an earlier one leads to the stage
   after it, and grows nothing new.
 - The times that have been saved so far are kept, including those from when some flat or uphill
-  landings kept more. A later change to the ground or the physics has to set saved times and
-  their ghosts aside.
+  landings kept more, or when any crouch in the air was free. A later change to the ground or the
+  physics has to set saved times and their ghosts aside.
 - Roots raise their humps and shift their crests, quickly at first and ever more slowly. They stop
   at stage 1,000,000.
 - The clock counts hundredths of a second of the game, so a slow terminal slows both together. A tie
   doesn't beat a best time.
 - A hump's gain is the change in speed from the hollow before it to the hollow after it, each when
   first reached. A board in the air there is credited with its height, but after a jump with no more
-  than rolling there would have left it. So a landing, good or bad, counts for the hump that it's on.
-  The hump that stalls a lap takes all the speed it was entered with.
+  than rolling there would have left it. So a landing, good or bad, counts for the hump that it's on,
+  with any crouch that it pays for. The hump that stalls a lap takes all the speed it was entered with.
 - At 24 columns or more, the speed and the clock are shown whole. A header that doesn't fit leaves out
   the title, then the best time, then the stage. At 80 columns, no advice or result is cut short.
 - A gain that's too wide for its hump on the screen is left out of the trace's bottom row.

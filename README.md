@@ -20,6 +20,11 @@ and keeps the speed and the clock whole down to 24 columns.
 | g | Hide or show the ghost. |
 | r, p, q | Ride the same stage again, pause, quit. |
 
+A jump pays off only if it lands on a downward slope. If it lands flat or uphill, any crouching that
+you did in the air over a hollow costs what it would have cost on the ground below you. That used to
+be free, and the best times from then are all kept. A ghost that no longer crosses in exactly its time
+counts as missing, until you beat that time.
+
 The trace along the bottom shows your speed, and what each hump gave or took in km/h. ▲ and ▼ mark
 the most of each. A good first lap takes about 23 seconds.
 
@@ -56,6 +61,9 @@ the keys, drawing the screen and using the file are only tested.
   in either direction after a hop straight up.
 - A jump that lands anywhere else leaves you with no more speed and height together than you had
   before it. That includes all ground that rises ahead of you, even if you bounce back.
+- Such a jump also pays for every tick of crouching over a hollow, or is left at rest. The price is
+  what the pump's formula takes on the ground below, and nothing else in the air has one. The speed
+  that it's worked out from, which is that of a board rolling there, is only tested.
 
 **Stages and times**
 - A stage always has the same ground, and that doesn't change as a lap is ridden.
@@ -112,7 +120,8 @@ Overflow and indexes are checked at run time, and the proofs are about calls tha
   sample of stages up to the last can be crossed.
 - **That a hop which lands flat or uphill is no faster than rolling,** and doesn't get you over a
   hump that you're too slow for. The proofs alone would let a jump skip friction. Both are tested on
-  three stages. That the trace counts a jump over a hollow as if you had rolled is tested on one.
+  three stages. That hops in a hollow never beat the best single stand is tested on two, and that the
+  trace counts a jump over a hollow as if you had rolled is tested on one.
 - **That saved times stay fair.** The file doesn't say which physics set them. Instead,
   src/saved_times.tests pins the ground, and every tick of laps with each kind of takeoff and
   landing. A change that none of those laps meets would pass it. Times from earlier versions are

@@ -1,5 +1,6 @@
 // These tests run the real main on a fake terminal. Time is simulated, so waiting takes no time.
 import file_details
+import json
 import sockets { FakeSignals }
 import system { FakeDisk, FakeEnv, FakeLog, FakeStdin, FakeStdout }
 import tasks
@@ -8,7 +9,7 @@ import extra/tui
 import ./ghost { recording_of }
 import ./lap { Lap, Move }
 import ./plaza { Plaza }
-import ./riders { Rider, pump, ride }
+import ./riders { Rider, many_hops, moves_of, pump, ride }
 import ./wording { seconds }
 
 with Env = FakeEnv { vars: Map.of_pairs([("HOME", "/home")]), arguments: [] },
@@ -385,6 +386,15 @@ test "a ghost that's damaged, or whose time was changed, is missing, and the tim
   )
   io.save(record_file.path(), io.read_text(record_file.path()).replace(from, to))
   expect_no_ghost(best)
+}
+
+test "a time that was set by hops which no longer pay is kept, and its ghost is missing" {
+  run_as_written()
+  var earlier = Records.new()
+  _ = earlier.add(1, 2153, Frozen.of(json.encode_raw(moves_of(many_hops))))
+  record_file.save(earlier)
+  expect_no_ghost("21.53 s")
+  expect record_file.load() == earlier
 }
 
 test "a ghost that can't be saved is raced, and is saved with its time on quitting" {

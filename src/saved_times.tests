@@ -1,8 +1,12 @@
 // Saved times were set on this ground with this physics. A change that moves these numbers makes
 // them unfair to compare with, so it has to set the saved records aside too.
+import json
+import ./ghost { replay }
 import ./lap { Lap, Move }
 import ./plaza { Plaza, Stage }
-import ./riders { hop_when_slow, jump_at_crests, pump, recover, ride }
+import ./riders {
+  Rider, hop_when_slow, jump_at_crests, many_hops, moves_of, pump, recover, ride, ride_by_keys,
+}
 import ./units { centimeter, meter }
 
 test "a stage rides exactly as it did when its times were saved" {
@@ -63,6 +67,47 @@ test "laps with jumps, flights off crests, rolling back and a stall ride exactly
   })
 
   expect (ended.ticks, path) == (pinned.ticks, pinned.path)
+}
+
+test "a lap that pays for crouching in the air rides exactly as it did" {
+  var path = 0
+  ended = ride_by_keys(many_hops, current => {
+    path = hashed(path, [current.skater.x(), current.skater.speed(), current.skater.depth])
+    false
+  })
+
+  expect (ended.ticks, path) == (1665, 838881433)
+}
+
+// Each Rider's moves, as they were saved when any crouch in the air was free.
+const earlier_ghosts: [Str; 4] = [
+  """
+    160w 261s 361w 461s 559w 652s 743w 830s 920w 1007s 1096w 1184s 1259w 1324s 1388w 1456s 1517w
+    1574s 1642w 1711s 1781w 1848s 1904w 1955s 2007w 2060s 2114w 2166s
+    """,
+  """
+    166w 268s 368w 468s 567w 661s 753w 842s 934w 1024s 1116w 1207s 1285w 1353s 1422w 1493s 1557w
+    1619s 1692w 1767s 1843w 1915s 1977w 2033s 2090w 2148s 2208w 2267s
+    """,
+  """
+    160w 198s 231j 260s 357w 388s 422j 451s 544w 566s 600j 629s 714w 732s 766j 796s 882w 900s 935j
+    964s 1052w 1071s 1108j 1138s 1218w 1229s 1256j 1285s 1353w 1365s 1397j 1427s 1498w 1507s 1537j
+    1567s 1652w 1673s 1708j 1738s 1830w 1851s 1884j 1914s 1991w 2002s 2029j 2058s 2127w 2140s
+    2172j 2201s 2282w 2297s 2332j 2362s
+    """,
+  """
+    1364j 1390s 1526w 1733s 1943w 2135s 2328w 2482s 2637w 2811s 2966w 3127s 3288w 3476s 3665w
+    3841s 4016w 4194s 4383w 4614s 4863w 5063s 5246w 5427s 5599w 5741s 5875w 5995s 6114w 6227s
+    6337w 6438s 6538w 6716s 6876w 6977s 7078w 7179s 7277w 7371s 7463w 7551s 7641w 7729s 7819w
+    7908s 7984w 8049s 8115w 8182s 8244w 8302s 8371w 8441s 8512w 8579s 8636w 8688s 8740w 8793s
+    8848w 8901s
+    """,
+]
+
+test "earlier ghosts that have no crouch to pay for still cross in their times" {
+  rider = each(Rider.all)
+  recording = Frozen.of(json.encode_raw(moves_of(earlier_ghosts[Int(rider)])))
+  expect replay(recording, Plaza(1), rider.ticks) is not none
 }
 
 type Event =

@@ -39,6 +39,9 @@ pub data Flight {
   takeoff: Roll,  // without the jump's spring
   // The crouch that the rider jumped from, which is 0 if a crest threw the board off.
   jump_depth: Depth = 0,
+  // The energy that crouching over a hollow since the jump would have cost on the ground. It's paid
+  // at the landing, unless that's on a downward slope.
+  crouch_cost: Size = 0,
 }
 
 pub type Motion = rolling(Roll) | flying(Flight)
@@ -150,10 +153,21 @@ pub fn Skater.step(edit self, place: Plaza) -> Landing? {
   claim @stance == old @stance
   claim @depth == (old @depth + if @stance is :crouched { 1 } else { -1 }).clamp(0, stroke_ticks)
 
-  // Every flight ends by the rule of `Flight.landing`, and the player is told of just that.
+  // Each tick in the air adds what its stroke would have cost, and nothing takes any off.
+  claim if old @motion is :flying(flight) and @motion is :flying(later) {
+    later.crouch_cost == cost_after_tick(place, flight, old @depth - @depth)
+  }
+
+  claim if old @motion is :rolling(_) and @motion is :flying(thrown) {
+    thrown.jump_depth == 0 and thrown.crouch_cost == 0
+  }
+
+  // Every flight ends by the rule of `Flight.landing`, with its last tick's stroke counted too, and
+  // the player is told of just that.
   claim if old @motion is :flying(flight) and @motion is :rolling(roll) {
+    charged = Flight { ..flight, crouch_cost: cost_after_tick(place, flight, old @depth - @depth) }
     result is some(landing)
-      and landing == flight.landing(place.ground_at(flight.x), flight.earned_energy(place))
+      and landing == charged.landing(place.ground_at(flight.x), flight.earned_energy(place))
       and roll.speed == landing.speed_after
       and roll.x == if landing.is_put_back { flight.takeoff.x } else { flight.x }
   } else {
@@ -174,7 +188,12 @@ pub fn Skater.step(edit self, place: Plaza) -> Landing? {
       proof pump_keeps_to_limit(roll.speed, speed, bend, old @depth - depth)
       @motion = Roll { x: roll.x, speed }.advanced(place, depth)
     }
-    :flying(flight) => {
+    :flying(before) => {
+      flight = Flight {
+        ..before,
+        crouch_cost: before.crouch_cost + before.stroke_cost(place, rise),
+      }
+
       next = flight.flown(place) else {
         landing = flight.landing(place.ground_at(flight.x), flight.earned_energy(place))
         x = if landing.is_put_back { flight.takeoff.x } else { flight.x }
@@ -297,7 +316,8 @@ fn Flight.flown(self, place: Plaza) -> Flight? {
 }
 
 // The most energy that the board may keep here, unless it lands on a downward slope. After a jump,
-// that's what it would have had by rolling here, or none if it would never have got this far.
+// that's what it would have had by rolling here with still legs, or none if it would never have got
+// this far.
 fn Flight.earned_energy(self, place: Plaza) -> Int? {
   claim if result is some(energy) { energy <= roll_energy(place, @takeoff) }
 
@@ -313,23 +333,45 @@ fn Flight.earned_energy(self, place: Plaza) -> Int? {
   there.energy(place)
 }
 
+// The energy that a tick's stroke would have cost on the ground below. If a crouch over a hollow
+// were free, each hop would make room for standing up there again.
+fn Flight.stroke_cost(self, place: Plaza, rise: Length) -> Size {
+  ground = place.ground_at(@x)
+  if @jump_depth == 0 or rise >= 0 or ground.bend <= 0 { return 0 }
+
+  // A board that would have stopped short of here has no speed left to lose.
+  earned = @earned_energy(place) else return 0
+  speed = max(earned - @crouch_cost - 2 * gravity * ground.height, 0).isqrt()
+  slower = pumped(speed, ground.bend, rise)
+  speed * speed - slower * slower
+}
+
 fn Flight.landing(self, ground: Ground, earned_energy: Int?) -> Landing {
   // **A landing keeps just the motion along the surface.** It keeps all of that on a downward
-  // slope, and anywhere else unless it would leave more energy than the board has earned.
+  // slope, and anywhere else unless it would leave more energy than the board has earned, or
+  // there's a crouch to pay for.
   spec along = speed_along(self, ground.tangent)
   spec is_downhill = lands_downhill(self, ground.tangent)
   spec potential = 2 * gravity * ground.height
   claim 0 <= result.speed_after <= along or along <= result.speed_after <= 0
-  claim if is_downhill or is_within(along * along + potential, earned_energy) {
+  claim if is_downhill
+      or @crouch_cost == 0 and is_within(along * along + potential, earned_energy) {
     result.speed_after == along
   }
 
   claim (result.slope is :downward) == is_downhill
-  claim result.is_put_back == not (is_downhill or is_within(potential, earned_energy))
+  claim result.is_put_back
+    == not (is_downhill or is_within(potential + @crouch_cost, earned_energy))
   claim if result.is_put_back {
     result.speed_after == 0
   } else {
     is_downhill or is_within(result.speed_after * result.speed_after + potential, earned_energy)
+  }
+
+  // **A flat or uphill landing pays for the crouch,** out of the speed that it would have kept.
+  claim if not is_downhill and earned_energy is some(earned) {
+    left = min(along * along, earned - potential) - @crouch_cost
+    is_square_root(result.speed_after.abs(), max(left, 0))
   }
 
   // No landing makes the board faster than it was in the air.
@@ -344,9 +386,10 @@ fn Flight.landing(self, ground: Ground, earned_energy: Int?) -> Landing {
   if slope is :downward { return Landing { slope, speed_before, speed_after: kept } }
 
   // The legs give way. Otherwise a hop onto each crest would climb it for nothing.
-  if earned_energy is some(earned) and earned >= 2 * gravity * ground.height {
-    rolling_speed = (earned - 2 * gravity * ground.height).isqrt()
-    return Landing { slope, speed_before, speed_after: kept.clamp(-rolling_speed, rolling_speed) }
+  if earned_energy is some(earned) and earned - @crouch_cost >= 2 * gravity * ground.height {
+    squared = min(kept * kept, earned - 2 * gravity * ground.height)
+    speed = max(squared - @crouch_cost, 0).isqrt()
+    return Landing { slope, speed_before, speed_after: if kept < 0 { -speed } else { speed } }
   }
 
   // Stopping dead up there would keep the height, which could be enough to get over the hump.

@@ -30,7 +30,8 @@ pub spec fn energy_of(place: Plaza, motion: Motion) -> Int {
   energy_over(place.ground_at(position(motion)), motion)
 }
 
-// In the air, that's no more than a landing on level ground may keep.
+// In the air, that's no more than a landing on level ground may keep, before it pays for any
+// crouch.
 pub spec fn lasting_energy_of(place: Plaza, motion: Motion) -> Int {
   :flying(flight) = motion else return energy_of(place, motion)
   min(energy_of(place, motion), flight.earned_energy(place) else 0)
@@ -39,6 +40,18 @@ pub spec fn lasting_energy_of(place: Plaza, motion: Motion) -> Int {
 spec fn roll_energy(place: Plaza, roll: Roll) -> Int { energy_of(place, :rolling(roll)) }
 
 spec fn is_within(energy: Int, earned: Int?) -> Bool { earned is some(most) and energy <= most }
+
+// **After a jump, a crouch over a hollow costs what it would on the ground below,** at the speed
+// that rolling there would have left, after the crouches before it. `rise` is -1 for crouching.
+spec fn cost_after_tick(place: Plaza, flight: Flight, rise: Int) -> Int {
+  below = place.ground_at(flight.x)
+  is_charged = flight.jump_depth > 0 and rise == -1 and below.bend > 0
+  if not is_charged { return flight.crouch_cost }
+  earned = flight.earned_energy(place) else return flight.crouch_cost
+  speed = max(earned - flight.crouch_cost - 2 * gravity * below.height, 0).isqrt()
+  slower = pumped(speed, below.bend, -rise_per_tick)
+  flight.crouch_cost + speed * speed - slower * slower
+}
 
 // At rest and crouched, at the top of the ramp.
 pub spec fn is_at_start(rider: Skater) -> Bool {
@@ -94,6 +107,7 @@ pub spec fn is_fair_jump(place: Plaza, before: Skater, after: Skater) -> Bool {
     and after.depth == 0
     and flight.takeoff == roll
     and flight.jump_depth == before.depth
+    and flight.crouch_cost == 0
     and flight.x == roll.x
     and flight.clearance == 0
     and flight.across == roll.speed * tangent.across / one
