@@ -114,6 +114,12 @@ fn save_elsewhere(times: [(Int, Int)]) {
   record_file.save(theirs)
 }
 
+// Puts a file with just these times in the place of the one that's there.
+fn replace_file(times: [(Int, Int)]) {
+  io.remove(record_file.path())
+  save_elsewhere(times)
+}
+
 // `screens` has everything that was shown from just before the finish, however briefly, and
 // `results` is the last of those.
 data Finish { exit_code: u8, screens: List<Text>, results: Text }
@@ -121,7 +127,7 @@ data Finish { exit_code: u8, screens: List<Text>, results: Text }
 // Runs the game, rides stage 1 in 23.04 s and quits. `meanwhile` is called partway through the lap.
 fn finish_after<E>(meanwhile: fn() fails E) -> Finish {
   Terminal.rows = 10  // A low screen is quicker to draw.
-  Stdin.after(500ms, "\x1b[D".repeat(2))
+  Stdin.after(500ms, "\x1b[D".repeat(3))
   type_moves(1s, current => pump(current, if current.ticks < 1500 { 64 } else { 120 }))
   Stdin.after(30s, "q")
   (screens, exit_code) = tasks.all(
@@ -229,6 +235,49 @@ test "whoever set the best time, and whether or not it can save, no screen gives
   expect finish.results.contains("Your times aren't saved") == is_unsaved
   expect finish.exit_code == if is_unsaved { 1 } else { 0 }
   expect record_file.load().best_ticks.get(1) == if is_unsaved { to_beat } else { some(best) }
+}
+
+test "best times outlast a file that's replaced by an older one, or deleted, during a slower lap" {
+  run_as_written()
+  is_deleted = each(false, true)
+  save_elsewhere([(1, 2000), (3, 2000)])
+  var state = started()
+  state.ride(:good)
+  if is_deleted { io.remove(record_file.path()) } else { replace_file([(1, 9000)]) }
+  state.save_and_judge()
+  expect state.screen(24).contains("That's 2.36 s behind this stage's best.")
+  expect record_file.load().best_ticks == Map.of_pairs([(1, 2000), (3, 2000)])
+  expect state.warning.is_empty()
+}
+
+test "if a replaced file can't be mended, the game warns, and exits with 1" {
+  run_as_written()
+  save_elsewhere([(1, 2000), (3, 2000)])
+  finish = finish_after(() => {
+    replace_file([(1, 9000)])
+    Fs.free_bytes = 0
+  })
+
+  expect finish.results.contains("That's 3.04 s behind this stage's best.")
+  expect finish.results.contains("Your times aren't saved") and finish.exit_code == 1
+}
+
+test "a replaced file gets my best back with its ghost, and keeps its own faster times" {
+  run_as_written()
+  var other = started()
+  other.finish(:late)
+  save_elsewhere([(2, 2100)])
+  replacement = io.read(record_file.path())
+  io.remove(record_file.path())
+  var first = started()
+  first.finish(:good)
+
+  var state = started()
+  state.ride(:jumping)
+  io.save(record_file.path(), replacement)
+  state.save_and_judge()
+  expect record_file.load().best_ticks == Map.of_pairs([(1, 2236), (2, 2100)])
+  expect started().races(:good)
 }
 
 test "a slower lap warns of a damaged file too, and the times are saved again once it's gone" {
