@@ -280,6 +280,65 @@ test "a replaced file gets my best back with its ghost, and keeps its own faster
   expect started().races(:good)
 }
 
+// A time, and the text of its ghost.
+type Entry = (Int, Text)
+
+fn entry_on(times: Records, stage: Int) -> Entry? {
+  (try times.best_ticks.get(stage), "{times.ghosts.get(stage)?.text() else ""}")
+}
+
+// Has these times on stages 1 and 2. Their ghosts only say whose they are.
+fn times_of(owner: Str, times: [Int?]) -> Records {
+  var result = Records.new()
+  for i, time in times {
+    ticks = time else continue
+    _ = result.add(i + 1, ticks, Frozen.of(json.encode_raw("{owner} on {i + 1}")))
+  }
+
+  result
+}
+
+test "whatever becomes of the file, a finish leaves every best time in it, or else warns" {
+  run_as_written()
+  known = times_of("ours", [each(none, some(2000), some(9000)), each(none, some(2100))])
+  theirs = times_of("theirs", [
+    each(none, some(1900), some(2000), some(2236), some(9500)),
+    each(none, some(2000), some(2100), some(2200)),
+  ])
+  trouble = each(Trouble.all)
+  record_file.save(known)
+  var state = at_finish(lead_ms: 120)
+  io.remove(record_file.path())
+  if theirs != Records.new() { record_file.save(theirs) }
+  trouble.begin()
+
+  // Of equal times, the earliest in this list stands.
+  lap: Entry = (2236, "{recording_of(state.app.lap).text()}")
+  fastest = [1, 2].map(stage => {
+    entries = [entry_on(theirs, stage), entry_on(known, stage), if stage == 1 { lap } else { none }]
+    entries.filter_map(entry => entry).min_by(entry => entry.0)
+  })
+
+  is_complete = fastest == [1, 2].map(stage => entry_on(theirs, stage))
+  changes = Fs.changes_tried
+  state.save_and_judge()
+  if is_complete { expect Fs.changes_tried == changes }
+  is_unsaved = not is_complete and trouble is not :no_trouble
+  expect state.warning.contains("Your times aren't saved") == is_unsaved
+  expect (state.unsaved_times() is not none) == is_unsaved
+
+  // A slower lap tries again.
+  if is_unsaved {
+    expect record_file.load() == theirs
+    Fs.free_bytes = 1_000_000
+    file_details.chmod("/home/.local/state/buckled-plaza", 0x1c0)  // rwx
+    state.finish(:late)
+    expect state.warning.is_empty() and state.unsaved_times() is none
+  }
+
+  expect [1, 2].map(stage => entry_on(record_file.load(), stage)) == fastest
+}
+
 test "a slower lap warns of a damaged file too, and the times are saved again once it's gone" {
   run_as_written()
   save_elsewhere([(1, 2000)])
