@@ -16,7 +16,8 @@
 5. **The roots grow between laps, and never during one.** A stage is the same each time I ride it.
 6. **My time is compared only with times on the same stage,** and a best time is never lost or
    replaced by a slower one. I'm never told that a lap is my best when a time as fast was already
-   saved for that stage, in a file that can be read.
+   saved for that stage, in a file that can be read. Each finish leaves every best time that the game
+   knows in the file, or else I'm warned.
 7. **The trace names the humps that really gave and took the most.**
 8. **A ghost is the very lap that set that stage's best time.** A time is never paired with another
    lap's ghost, with several copies, a failed save or a crash.
@@ -63,6 +64,9 @@
 - At 24 columns or more, the speed and the clock are shown whole. A header that doesn't fit leaves out
   the title, then the best time, then the stage. At 80 columns, no advice or result is cut short.
 - A gain that's too wide for its hump on the screen is left out of the trace's bottom row.
+- After every finish, whatever its verdict, the file gets each stage's fastest time, out of those in it
+  and those that this copy knows, with its ghost. A finish with nothing to add writes nothing. Quitting
+  saves only what's still waiting to be saved.
 - If the records can't be read, the game doesn't start, and leaves the file alone. If they can't be
   saved, it says so, tries again after each finish and at the end, and exits with 1 if that fails.
 - A finish is judged against the faster of the best that this copy knows and the best that's in the

@@ -37,9 +37,10 @@ the latest that you finished since starting the game. There's no such line if th
 stage, or if the screen is too low for all the results.
 
 Best times and their ghosts are saved in `buckled-plaza/records.json`, under `$XDG_STATE_HOME` or
-`~/.local/state`. Delete that file to take the roots back to the first stage. Copies of the game that
-run at the same time share it, and each picks up the others' times whenever it finishes a lap. Once
-this version has saved, one from before there were ghosts refuses the file, and leaves it alone.
+`~/.local/state`. Copies of the game that run at the same time share it. Whenever one finishes a lap,
+it picks up the others' times, and puts back any best time that the file has lost. So to take the roots
+back to the first stage, quit every copy, and then delete the file. Once this version has saved, one
+from before there were ghosts refuses the file, and leaves it alone.
 
 If `records.json` is a link that leads out of its folder, the game refuses it as "access is denied",
 and doesn't start. To keep the times elsewhere, link the `buckled-plaza` folder instead.
@@ -131,7 +132,8 @@ Overflow and indexes are checked at run time, and the proofs are about calls tha
   are the figure keeping to your clock, and that your lap rides the same with a ghost as without.
 - **That 1,000 ghosts are quick.** test/many_ghosts.stet times the built game's start and a finish.
 - **That times and ghosts are saved, and found again at each finish.** That's tested with a crash,
-  several copies at once, and a disk that's full or read-only.
+  several copies at once, a file that's replaced or deleted during a lap, and a disk that's full or
+  read-only.
 - **The keys and the screen:** that each key makes its move, that the words and bars show the proved
   values, and that the last lap's line pushes no other result off the screen.
 

@@ -17,26 +17,27 @@ data Options is cli.Cli {}
 // How long the program has to finish after a signal such as SIGTERM.
 const time_to_stop = 5s
 
-// `saved` is the times that are known to be in the file.
+// `saved` is the times that were in the file when this copy last read or wrote it.
 type State { app: App, saved: Records, warning: Text = "" }
 
 // Returns none if there's nothing new to save. A new ghost always comes with a new time.
 fn State.unsaved_times(self) -> Records? {
   times = @app.times_to_save()
-  if times.best_ticks == @saved.best_ticks { none } else { times }
+  if times.adds_to(@saved) { times } else { none }
 }
 
 // Returns the times that the file held just before. They're read even if nothing needs saving, or
 // if the save fails.
 fn State.try_to_save(edit self) -> Records {
+  // The file may have been replaced or deleted, so only reading it can say what it lacks.
+  @saved = record_file.load()
+  times = @unsaved_times() else return @saved
   var found: Records? = none
-  if @unsaved_times() is some(times) {
-    {
-      record_file.save_and_read(times, edit found)
-      @saved = times
-    } catch e {
-      @warning = "Your times aren't saved: {e}"
-    }
+  {
+    record_file.save_and_read(times, edit found)
+    @saved = times
+  } catch e {
+    (@saved, @warning) = (Records.new(), "Your times aren't saved: {e}")
   }
 
   found else record_file.load()

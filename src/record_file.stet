@@ -34,9 +34,12 @@ pub fn save_and_read(ours: Records, edit found: Records?) {
   io.update(path(), wait: wait_for_turn, contents => {
     saved = if contents is some(bytes) { json.decode_saved<Records>(bytes) } else { Records.new() }
 
+    found = saved
+
+    // Handing back the same bytes leaves the file as it is.
+    if contents is some(bytes) and not ours.adds_to(saved) { return copy bytes }
     var all = copy ours
     all.merge(saved)
-    found = saved
     json.encode(all).into_bytes()
   })
 }

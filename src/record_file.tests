@@ -56,6 +56,15 @@ test "a ghost goes with the faster time, and of equal times the one that was sav
   expect load() == if second_ticks < 2200 { second } else { first }
 }
 
+test "a save with nothing to add leaves the file as it is" {
+  run_as_written()
+  text = `{"best_ticks": [[2, 2100], [1, 2200]]}`
+  io.make_private_folders(folder())
+  io.save(path(), text)
+  save(records_of([(1, each(2200, 2300))]))
+  expect io.read_text(path()) == text
+}
+
 test "a crash or a failing disk during a save leaves the old times or the new ones" {
   (before, after) = (records_of([(1, 2300)]), records_of([(1, 2200), (2, 2100)]))
   save(before)

@@ -70,6 +70,17 @@ pub fn Records.merge(edit self, saved: Records) {
   }
 }
 
+// Whether any of these times is missing from `saved`, or is faster than the one there.
+pub fn Records.adds_to(self, saved: Records) -> Bool {
+  claim result == any stage: Stage {
+    faster(@best_ticks.get(stage), saved.best_ticks.get(stage)) != saved.best_ticks.get(stage)
+  }
+
+  @best_ticks.any(
+    (stage, ticks) => not (saved.best_ticks.get(stage) is some(best) and best <= ticks)
+  )
+}
+
 // A time and its ghost are only ever replaced together.
 fn Records.put(edit self, stage: Stage, ticks: Ticks, recording: Recording?) {
   @best_ticks[stage] = ticks
