@@ -54,6 +54,12 @@ fn State.save_and_judge(edit self) {
   if @unsaved_times() is none { @warning = "" }
 }
 
+// Saves what's still waiting, which includes a finish that the player quit before it was judged.
+fn State.save_on_quitting(edit self) {
+  if @app.phase is :judging { @save_and_judge() }
+  if @unsaved_times() is some(times) { record_file.save(times) }
+}
+
 // This runs once after each finish, since a wait for the disk would freeze a lap. A save that fails
 // is tried again after the next finish, and on the way out.
 fn autosave(edit state: State) {
@@ -88,9 +94,7 @@ fn main() -> u8 {
     return io.report(1, "plaza: can't use the terminal: {e}")
   }
 
-  if state.unsaved_times() is some(times) {
-    record_file.save(times) catch e { return io.report(1, "plaza: can't save the best times: {e}") }
-  }
+  state.save_on_quitting() catch e { return io.report(1, "plaza: can't save the best times: {e}") }
 
   match ending {
     :quit => 0

@@ -361,6 +361,18 @@ test "a lap that isn't judged yet when the player quits is still to be saved" {
   expect state.unsaved_times()?.ghosts.get(1) == recording_of(state.app.lap)
 }
 
+test "quitting puts a deleted file back only for a finish that's still waiting to be judged" {
+  run_as_written()
+  save_elsewhere([(1, 2000)])
+  var state = at_finish(lead_ms: 120)
+  is_judged = each(true, false)
+  if is_judged { state.save_and_judge() }
+  io.remove(record_file.path())
+  state.save_on_quitting()
+  expect io.exists(record_file.path()) == not is_judged
+  expect is_judged or record_file.load().best_ticks.get(1) == 2000
+}
+
 test "of copies that finish together, just one is told that the fastest time is its own best" {
   run_as_written()
   save_elsewhere([(1, 9000)])
