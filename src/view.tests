@@ -1,7 +1,7 @@
 // A Session runs the view with no terminal.
 import ./plaza
 import ./records
-import ./riders { Rider, hop_when_slow, pump }
+import ./riders { Rider, hop_when_slow, moves_of, pump }
 import ./units { centimeter, meter }
 
 const up = "\x1b[A"
@@ -91,6 +91,31 @@ test "the header shows the rider's speed, and the results show the highest" {
   top = game.app.lap.speed_trace.speeds.sorted().last() else panic("it has no speeds")
   expect game.screen.lines()[0].contains(" {kmh(game.app.lap.skater.speed())} km/h")
   expect game.screen.contains("at most {kmh(top)} km/h")
+}
+
+// Rolls in and rides by these keys, until the clock reads `ticks` or the lap is over.
+fn Game.ride_by_keys(edit self, keys: Str, ticks: Int) {
+  moves = moves_of(keys)
+  @app.go()
+  while @app.phase is :riding and @app.lap.ticks < ticks {
+    for timed in moves {
+      if timed.tick == @app.lap.ticks { @app.make_move(timed.move) }
+    }
+
+    @app.tick()
+  }
+
+  @press("")
+}
+
+test "the results' top speed counts a flight from the ramp, and leaves the gains as they were" {
+  var game = Game()
+  game.ride_by_keys("120j", 167)
+  expect game.header_items().has("18.4 km/h") and game.app.lap.skater.motion is :flying(_)
+  game.ride_by_keys("", 10_000)
+  expect game.screen.contains("Stalled") and game.screen.contains("84.79 s")
+  expect game.screen.contains("at most 18.4 km/h")
+  expect game.screen.lines()[22].words().list() == ["-1.2", "-1.1", "-13.4"]
 }
 
 // Stage 12 of 12 has no time yet.
