@@ -1,4 +1,5 @@
 // A Session runs the view with no terminal.
+import ./lap { Move }
 import ./plaza
 import ./records
 import ./riders { Rider, hop_when_slow, moves_of, pump }
@@ -116,6 +117,50 @@ test "the results' top speed counts a flight from the ramp, and leaves the gains
   expect game.screen.contains("Stalled") and game.screen.contains("84.79 s")
   expect game.screen.contains("at most 18.4 km/h")
   expect game.screen.lines()[22].words().list() == ["-1.2", "-1.1", "-13.4"]
+}
+
+// Rides until the lap is over, and expects the results to give the highest speed that the header
+// could have shown, after any key or tick. Returns the lap as it was at that moment.
+fn Game.expect_top_speed(edit self, choose: fn(Lap) -> Move) -> Lap {
+  var fastest = copy @app.lap
+  @app.go()
+  while @app.phase is :riding {
+    @app.make_move(if @app.lap.ticks < 6000 { choose(@app.lap) } else { :crouch })
+    if @app.lap.skater.speed().abs() > fastest.skater.speed().abs() { fastest = @app.lap }
+    @app.tick()
+    if @app.lap.skater.speed().abs() > fastest.skater.speed().abs() { fastest = @app.lap }
+  }
+
+  @press("")
+  expect @screen.contains("at most {kmh(fastest.skater.speed())} km/h")
+  fastest
+}
+
+test "whatever is pressed, the results' top speed is the highest at any moment" (
+  stage: plaza.Stage,
+  steps: List<(Move, u8)>,
+) {
+  var game = rolling_in_on(stage, 3000), rest = steps[..], waited = 0
+  _ = game.expect_top_speed(_ => {
+    (move, wait) = rest.first() else return :crouch
+    (rest, waited) = if waited < wait { (rest, waited + 1) } else { (rest[1..], 0) }
+    move
+  })
+}
+
+test "the top speed can be at the very moment of a jump" {
+  var game = Game()
+  fastest = game.expect_top_speed(current => if current.ticks == 200 { :jump } else { :crouch })
+  expect fastest.ticks == 200 and fastest.skater.motion is :flying(_)
+}
+
+test "the top speed can be on the way back, over ground that was ridden before" {
+  var game = rolling_in_on(plaza.last_stage, 3000)
+  fastest = game.expect_top_speed(current => {
+    if current.skater.speed() < 0 { pump(current) } else { :stand }
+  })
+
+  expect fastest.skater.speed() < 0
 }
 
 // Stage 12 of 12 has no time yet.
