@@ -26,6 +26,7 @@
 11. **The last lap's line gives exactly the difference between the two laps' times.**
 12. **That line changes nothing else.** The verdict, the hump differences, the best times and the
     ghosts are just as they would be without it.
+13. **The results' top speed is never below a speed that the header showed in that lap.**
 
 ## Other rules
 - A lap begins at rest and crouched, on a ramp 1.35 m high. That slope is the only speed given.
@@ -61,6 +62,8 @@
   first reached. A board in the air there is credited with its height, but after a jump with no more
   than rolling there would have left it. So a landing, good or bad, counts for the hump that it's on,
   with any crouch that it pays for. The hump that stalls a lap takes all the speed it was entered with.
+- The results' top speed is my highest at any moment of the lap: on the ramp or the plaza, on the ground
+  or in the air, going either way, and on ground that I ride again. So it can be above all the bars.
 - At 24 columns or more, the speed and the clock are shown whole. A header that doesn't fit leaves out
   the title, then the best time, then the stage. At 80 columns, no advice or result is cut short.
 - A gain that's too wide for its hump on the screen is left out of the trace's bottom row.

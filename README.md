@@ -108,6 +108,8 @@ the keys, drawing the screen and using the file are only tested.
 - A hump's gain is the speed at the hollow after it minus the speed at the hollow before it. A
   finished lap has a gain for every hump. After a stall, the furthest hump ends at no speed.
 - The humps that are picked as giving and taking the most have the largest and the smallest gain.
+- The lap's top speed is kept apart from the trace. It's exactly the highest that you've had after any
+  move or tick, wherever you were and whichever way you were going.
 
 Overflow and indexes are checked at run time, and the proofs are about calls that pass those checks.
 

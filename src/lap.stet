@@ -3,7 +3,7 @@ import json { Json }
 import ./plaza { Plaza }
 import ./skater { Landing, Skater, is_at_start, is_fair_jump, is_fair_tick, ticks_per_second }
 import ./speed_trace { Trace, adds_hollows, adds_speeds }
-import ./units { centimeter }
+import ./units { Speed, centimeter }
 
 // A board that stays slower than this for so long has stalled. One that's only turning round on a
 // slope is slow for much less time.
@@ -26,6 +26,8 @@ pub type Lap {
   pub readonly ticks: Size = 0,
   pub readonly outcome: Outcome? = none,
   pub readonly speed_trace: Trace = Trace.new(),
+  // The highest speed so far, in any direction.
+  pub readonly top_speed: Speed = 0,
   // With the tick at which it happened.
   pub readonly last_landing: (Landing, Size)? = none,
   // Each move that changed anything, which is all that it takes to ride this lap again.
@@ -36,6 +38,10 @@ pub type Lap {
 }
   claim (@outcome == some(:finished)) == (@skater.x() >= plaza.finish)
   claim every method { is_fair_change(old self, self) }
+
+  // **The top speed is the highest that the rider has had,** after any move or tick.
+  claim @top_speed >= @skater.speed().abs()
+  claim every method { @top_speed == max(old @top_speed, @skater.speed().abs()) }
 
   // A finished lap has a gain for every hump, and no lap has one for a hump that isn't there.
   claim match @outcome {
@@ -97,6 +103,7 @@ pub spec fn is_fresh(current: Lap) -> Bool {
     and current.outcome is none
     and current.speed_trace.speeds.is_empty()
     and current.speed_trace.hollows.is_empty()
+    and current.top_speed == 0
     and current.last_landing is none
     and current.moves.is_empty()
     and current.crossings.is_empty()
@@ -133,6 +140,7 @@ pub fn Lap.make_move(edit self, move: Move) {
     :jump => @skater.jump(@plaza)
   }
 
+  @top_speed = max(@top_speed, @skater.speed().abs())
   if @skater != before { @moves.push(TimedMove { tick: @ticks, move }) }
 }
 
@@ -150,6 +158,7 @@ pub fn Lap.tick(edit self) {
   if @outcome is not none { return }
   @ticks += 1
   if @skater.step(@plaza) is some(landing) { @last_landing = (landing, @ticks) }
+  @top_speed = max(@top_speed, @skater.speed().abs())
   @speed_trace.record(@plaza, @skater)
   while @plaza.humps.get(@crossings.size) is some(hump) and @skater.x() >= hump.to {
     @crossings.push(@ticks)

@@ -282,9 +282,8 @@ fn difference_table(differences: [Int], grid: Grid, rows: Int) {
 
 // Returns the rows that it could spare, or minus those it lacks.
 fn speed_results(ended: Lap) -> Int {
-  top_speed = ended.speed_trace.speeds.max() else 0
   number_line(
-    "Speed across the plaza, at most {kmh(top_speed)} km/h, and each hump's gain:",
+    "Speed across the plaza, at most {kmh(ended.top_speed)} km/h, and each hump's gain:",
     style: Style { dim: true },
   )
 

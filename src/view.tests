@@ -89,9 +89,8 @@ test "a landing's report names its slope, and the speed that was kept" {
 test "the header shows the rider's speed, and the results show the highest" {
   var game = Game()
   game.ride()
-  top = game.app.lap.speed_trace.speeds.sorted().last() else panic("it has no speeds")
   expect game.screen.lines()[0].contains(" {kmh(game.app.lap.skater.speed())} km/h")
-  expect game.screen.contains("at most {kmh(top)} km/h")
+  expect game.screen.contains("at most {kmh(game.app.lap.top_speed)} km/h")
 }
 
 // Rolls in and rides by these keys, until the clock reads `ticks` or the lap is over.
