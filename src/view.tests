@@ -2,7 +2,7 @@
 import ./lap { Move }
 import ./plaza
 import ./records
-import ./riders { Rider, hop_when_slow, moves_of, pump }
+import ./riders { Rider, hop_when_slow, moves_of, one_hop, pump }
 import ./units { centimeter, meter }
 
 const up = "\x1b[A"
@@ -795,6 +795,38 @@ test "a smaller screen leaves numbers out whole, and keeps the keys in view" {
       if columns >= 24 and rows >= 12 { expect game.screen.contains("quit") }
     }
   }
+}
+
+fn Game.resize(edit self, columns: Int, rows: Int = 24) {
+  @session.resize((columns, rows))
+  @press("")
+}
+
+test "a narrow trace leaves out a hump's number if it doesn't fit, and keeps it if its mark doesn't" {
+  var game = Game()
+  game.finish(:good)
+  (columns, row) = each(
+    (40, "│1│2 │3 │4│5 │6▲│7 │8 │9│10 │11│12│ │14▼"),
+    (30, "│1│2│3│4│5│6│7│8│9│10│ │ │ │14"),
+    (25, "││2│3││5│6│7││9│ │ │ │ │"),
+  )
+  game.resize(columns)
+  expect game.screen.lines().first_where(line => line.contains("│"))?.trim_end() == row
+}
+
+test "a narrow screen leaves out the hump that has risen most, and a landing's speed, whole" {
+  var grown = Game(), landed = Game()
+  grown.finish(:good)
+  grown.press("\r")
+  grown.resize(29)
+  expect grown.screen.lines().has("The roots have grown. Hump …")
+  landed.ride_by_keys(one_hop, 1020)
+  wide = copy landed.screen
+  report =
+    wide.lines().first_where(line => line.starts_with("Landed uphill")) else panic("it didn't land")
+  expect report.ends_with(" of 15.0 km/h.")
+  landed.resize(34)
+  expect landed.screen.lines().has("{report.trim_suffix("15.0 km/h.")}…")
 }
 
 test "all fourteen differences fit beside a warning, even after a lap of over 1,000 s" {
