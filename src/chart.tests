@@ -40,3 +40,21 @@ test "a hump's gain is green, and its loss is red" {
     if run.text.contains("-") { expect run.style.color == :red }
   }
 }
+
+test "at any width, a hump has its whole number if that fits, and then its mark if that does too" {
+  place = Plaza(each(1, 10, plaza.last_stage))
+  record = each(Trace.new(), ride(place, current => pump(current)).speed_trace)
+  gains = record.gains()
+  for width in 24..=100 {
+    var frame = Frame.new((width, label_rows))
+    draw(edit frame, place, record)
+    row = frame.text().lines()[0]
+    cells = "{row}{" ".repeat(width - row.char_count())}".split_text("│")[1..].map(each => "{each}")
+    expect cells.size == place.humps.size
+    for i, cell in cells {
+      mark = if gave_most(gains) == i { "▲" } else if took_most(gains) == i { "▼" } else { "" }
+      labels: List<Text> = ["{i + 1}{mark}", "{i + 1}", ""]
+      expect labels.first_where(label => label.char_count() <= cell.char_count()) == cell.trim_end()
+    }
+  }
+}

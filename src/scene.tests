@@ -85,3 +85,19 @@ test "either the ghost or a mark on its side can be seen" {
 
   expect marks.size == 4
 }
+
+test "a crest's number is whole in the strip if it fits, and is left out if it doesn't" {
+  (place, columns) = (Plaza(1), each(24, 80))
+  for left in -40..plaza.finish / column_width {
+    var frame = Frame.new((columns, 1))
+    draw_cues(edit frame, Camera { left, floor: 0 }, place)
+    var whole = List<Text>()
+    for i, hump in place.humps {
+      (number, column) = ("{i + 1}", hump.crest / column_width - left + 2)
+      if 0 <= column and column + number.size <= columns { whole.push(number) }
+    }
+
+    expect frame.text().words().filter(word => word.to_int() is not none).map(word => "{word}")
+      == whole
+  }
+}

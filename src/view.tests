@@ -829,6 +829,61 @@ test "a narrow screen leaves out the hump that has risen most, and a landing's s
   expect landed.screen.lines().has("{report.trim_suffix("15.0 km/h.")}…")
 }
 
+fn numbers_in(line: Str) -> List<Text> {
+  line
+    .replace("+", " +")
+    .replace("-", " -")
+    .split_in(outside_numbers)
+    .map(piece => "{piece.trim_chars(punctuation)}")
+    .filter(piece => piece.bytes.any(byte => byte.is_digit()))
+}
+
+const outside_numbers = ascii_set_where(c => c is not '0'..='9' | '.' | '+' | '-')
+
+// The numbers of the trace's humps and of the strip's crests go by their places, so chart.tests and
+// scene.tests check those.
+fn Game.expect_whole_numbers(edit self) {
+  @resize(200)
+  wide = @screen.lines().map(line => "{line}")
+  known = Set.of(wide.flat_map(line => numbers_in(line)))
+  for rows in [1, 2, 3, 4, 5, 6, 8, 12, 24] {
+    for columns in 24..80 {
+      @resize(columns, rows)
+      for line in @screen.lines() {
+        numbers = numbers_in(line.replace("…", " ").replace("│", " "))
+        expect numbers.all(number => known.has(number))
+        (start, some(_)) = line.cut_text("…") else continue
+        expect numbers.is_empty() or wide.any(whole => {
+          whole.starts_with(start) and numbers_in(whole).strip_prefix(numbers) is not none
+        })
+      }
+    }
+  }
+}
+
+test "from 24 columns up, every number is whole or left out, before, during and after a lap" {
+  set_time_limit(120s)
+  var game = against(:good)
+  match each(0..8) {
+    0 => game.press(right)
+    1 => game.ride_by_keys(one_hop, 1020)
+    2 => game.ride_until(:jumping, 2000)
+    3 => {
+      game.ride_until(:late, 2000)
+      game.press("p")
+    }
+    4 => game.ride_until(:recovering, Rider.recovering.ticks)
+    5 => game.finish(:recovering)
+    6 => game.ride_by_keys("120j", 10_000)
+    else => {
+      game = rolling_in_on(plaza.last_stage, slowest)
+      game.press("r")
+    }
+  }
+
+  game.expect_whole_numbers()
+}
+
 test "all fourteen differences fit beside a warning, even after a lap of over 1,000 s" {
   var game = against(:good)
   game.press("\r")
