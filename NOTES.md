@@ -66,7 +66,10 @@
   or in the air, going either way, and on ground that I ride again. So it can be above all the bars.
 - At 24 columns or more, the speed and the clock are shown whole. A header that doesn't fit leaves out
   the title, then the best time, then the stage. At 80 columns, no advice or result is cut short.
-- A gain that's too wide for its hump on the screen is left out of the trace's bottom row.
+- At 24 columns or more, every number is whole or left out, before, during and after a lap. That
+  includes a crest's number at either end of the strip under the plaza.
+- In the trace, a hump's number stays wherever it fits whole, even if its ▲ or ▼ doesn't. A number
+  that's left out takes its mark with it. A gain that's too wide for its hump is left out too.
 - After every finish, whatever its verdict, the file gets each stage's fastest time, out of those in it
   and those that this copy knows, with its ghost. A finish with nothing to add writes nothing. Quitting
   saves only what's still waiting to be saved.

@@ -7,8 +7,8 @@ finish, the roots grow a stage, and your old rhythm fits a little less.
     stet build
     tmp/main
 
-It looks best with 256 colors and at least 80 columns by 24 rows. A narrower header leaves items out,
-and keeps the speed and the clock whole down to 24 columns.
+It looks best with 256 colors and at least 80 columns by 24 rows. Down to 24 columns, every number is
+whole or left out, and the header keeps the speed and the clock.
 
 | Key | |
 |-|-|
@@ -137,7 +137,7 @@ Overflow and indexes are checked at run time, and the proofs are about calls tha
   several copies at once, a file that's replaced or deleted during a lap, and a disk that's full or
   read-only.
 - **The keys and the screen:** that each key makes its move, that the words and bars show the proved
-  values, and that the last lap's line pushes no other result off the screen.
+  values, that no number is cut, and that the last lap's line pushes no other result off the screen.
 
 ## The code
 | In src/ | |

@@ -26,9 +26,11 @@ pub fn draw(edit frame: Frame, place: Plaza, record: Trace) {
     mark = if gave_most(gains) == i { "▲" } else if took_most(gains) == i { "▼" } else { "" }
     label_style = Style { ..style, bold: not mark.is_empty(), reverse: not mark.is_empty() }
     frame.put(left, bar_rows, "│", Style { dim: true })
-    frame.put(left + 1, bar_rows, "{i + 1}{mark}", label_style)
 
-    // A number that ran into the next would be misread, so one without room is left out.
+    // A number that was cut, or ran into the next, would be misread, so one without room is left
+    // out. A mark without room is covered by the next hump's line.
+    number = "{i + 1}"
+    if number.size < right - left { frame.put(left + 1, bar_rows, number + mark, label_style) }
     if gains.get(i) is some(gain) and signed_kmh(gain).size <= right - left {
       frame.put(left, bar_rows + 1, signed_kmh(gain), style)
     }

@@ -178,6 +178,11 @@ fn draw_cues(edit frame: Frame, camera: Camera, place: Plaza) {
   frame.put(0, row, " ".repeat(frame.columns), style)
   for i, hump in place.humps {
     frame.put(hump.from / column_width - camera.left, row, "↑", style)
-    frame.put(hump.crest / column_width - camera.left, row, "↓ {i + 1}", style)
+    crest = hump.crest / column_width - camera.left
+    frame.put(crest, row, "↓", style)
+
+    // At an edge of the screen, half of a number would be misread.
+    (number, column) = ("{i + 1}", crest + 2)
+    if 0 <= column <= frame.columns - number.size { frame.put(column, row, number, style) }
   }
 }

@@ -128,7 +128,7 @@ fn fits(items: [Str], columns: Size) -> Bool {
 fn status(app: App) {
   match app.phase {
     :ready if app.lap.plaza.most_lifted() is some((i, lift)) =>
-      ui.label("The roots have grown. Hump {i + 1} has risen most, by {millimeters(lift)}.")
+      number_line("The roots have grown. Hump {i + 1} has risen most, by {millimeters(lift)}.")
     :ready => ui.label("No pushing! Stand up (↑) in each hollow, and crouch (↓) over each crest.")
     :riding => riding_status(app.lap)
     :paused => ui.label("Paused.")
@@ -310,7 +310,7 @@ fn speed_chart(current: Lap, height: ui.Length) {
 
 fn riding_status(current: Lap) {
   if current.last_landing is some((landing, tick)) and current.ticks - tick < landing_ticks {
-    ui.label(landing_report(landing), style: if landing.slope is :downward { good } else { bad })
+    number_line(landing_report(landing), style: if landing.slope is :downward { good } else { bad })
   } else if current.skater.speed() < 0 {
     ui.label("Rolling back! Stand up in the hollow and crouch as you turn, or restart (r).")
   } else if current.skater.stance is :crouched {

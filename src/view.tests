@@ -830,15 +830,16 @@ test "a narrow screen leaves out the hump that has risen most, and a landing's s
 }
 
 fn numbers_in(line: Str) -> List<Text> {
-  line
-    .replace("+", " +")
-    .replace("-", " -")
-    .split_in(outside_numbers)
-    .map(piece => "{piece.trim_chars(punctuation)}")
-    .filter(piece => piece.bytes.any(byte => byte.is_digit()))
-}
+  var spaced = ""
+  for char in line.chars {
+    if char is not '0'..='9' | '.' { spaced.push(' ') }
+    if char is '0'..='9' | '.' | '+' | '-' { spaced.push_char(char) }
+  }
 
-const outside_numbers = ascii_set_where(c => c is not '0'..='9' | '.' | '+' | '-')
+  spaced.words()
+    .filter(word => word.bytes.any(byte => byte.is_digit()))
+    .map(word => "{word.trim_chars(punctuation)}")
+}
 
 // The numbers of the trace's humps and of the strip's crests go by their places, so chart.tests and
 // scene.tests check those.
@@ -849,12 +850,20 @@ fn Game.expect_whole_numbers(edit self) {
   for rows in [1, 2, 3, 4, 5, 6, 8, 12, 24] {
     for columns in 24..80 {
       @resize(columns, rows)
-      for line in @screen.lines() {
-        numbers = numbers_in(line.replace("…", " ").replace("│", " "))
+      for row, line in @screen.lines() {
+        numbers = numbers_in(line)
         expect numbers.all(number => known.has(number))
         (start, some(_)) = line.cut_text("…") else continue
+
+        // The header's items move with the width, and it ends with the clock.
+        if row == 0 {
+          expect numbers.last() == numbers_in(wide[0]).last()
+          continue
+        }
+
         expect numbers.is_empty() or wide.any(whole => {
-          whole.starts_with(start) and numbers_in(whole).strip_prefix(numbers) is not none
+          whole.starts_with(start.trim_end())
+            and numbers_in(whole).strip_prefix(numbers) is not none
         })
       }
     }
