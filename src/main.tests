@@ -53,13 +53,13 @@ fn type_a_lap(start: Duration = 1s, lead_ms: Int = 120) {
 }
 
 // Keys are pressed only between frames, so that the game rides exactly the lap that's planned here.
-fn type_moves(start: Duration, choose: fn(Lap) -> Move) {
+fn type_moves(start: Duration, choose: fn(Lap) -> Move, keys: (Str, Str) = ("w", "s")) {
   Stdin.after(start, "\r")
   _ = ride(Plaza(1), current => {
     held: Move = if current.skater.stance is :standing { :stand } else { :crouch }
     move = if current.ticks % 2 == 0 { choose(current) } else { held }
     if move != held {
-      Stdin.after(start + 10ms * current.ticks + 5ms, if move is :stand { "w" } else { "s" })
+      Stdin.after(start + 10ms * current.ticks + 5ms, if move is :stand { keys.0 } else { keys.1 })
     }
 
     move
@@ -84,6 +84,34 @@ test "each best time is saved as soon as it's set" {
   Stdin.after(63s, "q")
   (code, first, second) = tasks.all(() => main(), () => saved_after(30s), () => saved_after(62s))
   expect code == 0 and second < first
+}
+
+test "with Caps Lock on, I can ride the same lap, restart, hide the ghost, pause and quit" {
+  run_as_written()
+  Terminal.rows = 10
+  type_a_lap(1s)
+  Stdin.after(31s, "R")
+  type_moves(32s, current => pump(current), ("W", "S"))
+  for i, key in ["R", "\r", "G", "P", "P", "Q"] { Stdin.after(62s + 1s * i, key) }
+
+  // If Q did nothing, the program would keep running.
+  Stdin.after(70s, "\x03")
+  (screens, exit_code) = tasks.all(
+    () => {
+      _ = tasks.sleep(60_500ms)
+      List.filled_by(6, _ => {
+        _ = tasks.sleep(1s)
+        shown_so_far().frame(0).text()
+      })
+    },
+    () => main(),
+  )
+
+  for i, words in ["That ties", "roll in", "g hide ghost", "g show ghost", "Paused.", "p pause"] {
+    expect screens[i].contains(words)
+  }
+
+  expect exit_code == 0
 }
 
 fn saved_after(time: Duration) -> Int {
@@ -144,10 +172,15 @@ fn finish_after<E>(meanwhile: fn() fails E) -> Finish {
   Finish { exit_code, screens, results }
 }
 
-// Returns the screen as it is after each escape sequence that's sent in this time.
-fn watch_screen(time: Duration) -> List<Text> {
+fn shown_so_far() -> tui.Pane {
   var pane = tui.Pane.new(Terminal.columns, Terminal.rows, 0)
   _ = pane.push(Stdout.out)
+  pane
+}
+
+// Returns the screen as it is after each escape sequence that's sent in this time.
+fn watch_screen(time: Duration) -> List<Text> {
+  var pane = shown_so_far()
   seen = Stdout.out.size
   _ = tasks.sleep(time)
   Stdout.out[seen..].split(0x1b).filter(piece => not piece.is_empty()).map(piece => {
