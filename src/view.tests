@@ -76,6 +76,34 @@ test "the arrows or w and s change the stance, and Space jumps" {
   expect game.screen.contains("Landed down the slope")
 }
 
+// Draws this state on a new screen, and presses one key.
+fn pressing(key: Str, state: App) -> Game {
+  var game = Game { app: state, session: ui.Session.new((80, 24)) }
+  game.press("")
+  game.press(key)
+  game
+}
+
+test "on every screen, each capital letter does just what its small letter does" {
+  var game = against(:good)
+  match each(0..7) {
+    0 => {}
+    1 => game.press("\r")
+    2 => game.press("\rw")
+    3 => game.press("\rp")
+    4 => game.ride_until(:late, Rider.late.ticks)
+    5 => game.finish(:late)
+    else => game.ride_by_keys("", 10_000)
+  }
+
+  for letter in "abcdefghijklmnopqrstuvwxyz".chars {
+    small = pressing("{letter}", game.app)
+    capital = pressing("{letter}".upper_ascii(), game.app)
+    expect capital.screen == small.screen and capital.app == small.app
+    expect capital.session.has_quit() == small.session.has_quit()
+  }
+}
+
 test "a landing's report names its slope, and the speed that was kept" {
   (slope, start) = each(
     (skater.Slope.downward, "Landed down the slope"),
