@@ -20,6 +20,8 @@ whole or left out, and the header keeps the speed and the clock.
 | g | Hide or show the ghost. |
 | r, p, q | Ride the same stage again, pause, quit. |
 
+A capital letter does the same as its small one, so Caps Lock does no harm.
+
 A jump pays off only if it lands on a downward slope. If it lands flat or uphill, any crouching that
 you did in the air over a hollow costs what it would have cost on the ground below you. That used to
 be free, and the best times from then are all kept. A ghost that no longer crosses in exactly its time

@@ -67,35 +67,38 @@ fn handle_keys(edit app: App) {
       }
     }
     :riding => {
-      if ui.is_pressed(:up, help: "stand") or ui.is_pressed(:char('w')) { app.make_move(:stand) }
-      if ui.is_pressed(:down, help: "crouch") or ui.is_pressed(:char('s')) {
-        app.make_move(:crouch)
-      }
+      if ui.is_pressed(:up, help: "stand") or is_letter_pressed('w') { app.make_move(:stand) }
+      if ui.is_pressed(:down, help: "crouch") or is_letter_pressed('s') { app.make_move(:crouch) }
 
       if ui.is_pressed(:char(' '), help: "jump") { app.make_move(:jump) }
-      if ui.is_pressed(:char('p'), help: "pause") { app.pause() }
-      if ui.is_pressed(:char('r'), help: "restart") { app.restart() }
+      if is_letter_pressed('p', help: "pause") { app.pause() }
+      if is_letter_pressed('r', help: "restart") { app.restart() }
     }
     :paused => {
-      if ui.is_pressed(:char('p'), help: "carry on") or ui.is_pressed(:enter) { app.go() }
-      if ui.is_pressed(:char('r'), help: "restart") { app.restart() }
+      if is_letter_pressed('p', help: "carry on") or ui.is_pressed(:enter) { app.go() }
+      if is_letter_pressed('r', help: "restart") { app.restart() }
     }
     :judging => {}
     :finished(_) => {
       if ui.is_pressed(:enter, help: "let the roots grow") { app.next_lap() }
-      if ui.is_pressed(:char('r'), help: "ride this stage again") { app.restart() }
+      if is_letter_pressed('r', help: "ride this stage again") { app.restart() }
     }
-    :stalled => if ui.is_pressed(:enter, help: "try again") or ui.is_pressed(:char('r')) {
+    :stalled => if ui.is_pressed(:enter, help: "try again") or is_letter_pressed('r') {
       app.restart()
     }
   }
 
   ghost_help = if app.shows_ghost { "hide ghost" } else { "show ghost" }
-  if app.phase is :ready | :riding | :paused and ui.is_pressed(:char('g'), help: ghost_help) {
+  if app.phase is :ready | :riding | :paused and is_letter_pressed('g', help: ghost_help) {
     app.toggle_ghost()
   }
 
-  if ui.is_pressed(:char('q'), help: "quit") { ui.quit() }
+  if is_letter_pressed('q', help: "quit") { ui.quit() }
+}
+
+// A capital does the same, in case Caps Lock is on. The key help lists only the small letter.
+fn is_letter_pressed(letter: Char, help: Str = "") -> Bool {
+  ui.is_pressed(:char(letter), help: help) or ui.is_pressed(:char(letter.upper_ascii()))
 }
 
 // The speed and the clock are always shown. The other items are left out whole until the rest fit.
