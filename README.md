@@ -64,9 +64,9 @@ the keys, drawing the screen and using the file are only tested.
   in either direction after a hop straight up.
 - A jump that lands anywhere else leaves you with no more speed and height together than you had
   before it. That includes all ground that rises ahead of you, even if you bounce back.
-- Such a jump also pays for every tick of crouching over a hollow, or is left at rest. The price is
-  what the pump's formula takes on the ground below, and nothing else in the air has one. The speed
-  that it's worked out from, which is that of a board rolling there, is only tested.
+- Such a jump also pays for every tick of crouching in the air over a hollow, or is left at rest. The
+  price is what the pump's formula takes on the ground below, and any other stroke in the air is free.
+  That the formula is given the speed of a board rolling there is only tested.
 
 **Stages and times**
 - A stage always has the same ground, and that doesn't change as a lap is ridden.
@@ -130,7 +130,7 @@ Overflow and indexes are checked at run time, and the proofs are about calls tha
 - **That saved times stay fair.** The file doesn't say which physics set them. Instead,
   src/saved_times.tests pins the ground, and every tick of laps with each kind of takeoff and
   landing. A change that none of those laps meets would pass it. Times from earlier versions are
-  kept, though some flat and uphill landings kept more then.
+  kept, though some flat and uphill landings kept more then, and any crouch in the air was free.
 - **That a replay is the very lap that was recorded,** at every tick, so that a real ghost is never
   taken for a missing one. That's tested with jumps, rolling back, being put back and random keys. So
   are the figure keeping to your clock, and that your lap rides the same with a ghost as without.

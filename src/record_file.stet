@@ -33,7 +33,6 @@ pub fn save_and_read(ours: Records, edit found: Records?) {
   io.make_private_folders(folder())
   io.update(path(), wait: wait_for_turn, contents => {
     saved = if contents is some(bytes) { json.decode_saved<Records>(bytes) } else { Records.new() }
-
     found = saved
 
     // Handing back the same bytes leaves the file as it is.

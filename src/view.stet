@@ -69,7 +69,6 @@ fn handle_keys(edit app: App) {
     :riding => {
       if ui.is_pressed(:up, help: "stand") or is_letter_pressed('w') { app.make_move(:stand) }
       if ui.is_pressed(:down, help: "crouch") or is_letter_pressed('s') { app.make_move(:crouch) }
-
       if ui.is_pressed(:char(' '), help: "jump") { app.make_move(:jump) }
       if is_letter_pressed('p', help: "pause") { app.pause() }
       if is_letter_pressed('r', help: "restart") { app.restart() }
