@@ -16,7 +16,7 @@ fn App.ride(edit self, choose: fn(Lap) -> Move) {
 // Rides the same stage again.
 fn App.finish(edit self, rider: Rider) {
   @restart()
-  @ride(current => rider.move(current))
+  @ride(current => rider.moves(current)[0])
 }
 
 test "each finish is compared with the one before it, whether or not that was a best" {

@@ -1,4 +1,4 @@
-import ./riders { pump, ride }
+import ./riders { Rider, ride }
 
 // A column is half a meter wide, so it shows every second speed.
 const columns = plaza.finish / (2 * sample_spacing)
@@ -20,8 +20,7 @@ fn bar_height(frame: Frame, column: Int) -> Int {
 
 test "each bar is as high as the speed at its place, and there's none where the rider never got" {
   place = Plaza(each(1, 10))
-  is_pumping = each(true, false)
-  record = ride(place, current => if is_pumping { pump(current) } else { :crouch }).speed_trace
+  record = ride(place, each(Rider.good, :still)).speed_trace
   top = record.speeds.sorted().last() else panic("it has no speeds")
   frame = chart_of(place, record)
   for column in 0..columns {
@@ -32,7 +31,7 @@ test "each bar is as high as the speed at its place, and there's none where the 
 
 test "a hump's gain is green, and its loss is red" {
   place = Plaza(1)
-  record = ride(place, current => pump(current)).speed_trace
+  record = ride(place, :good).speed_trace
   runs = chart_of(place, record).runs()[rows + 1]
   expect runs.any(run => run.text.contains("+")) and runs.any(run => run.text.contains("-"))
   for run in runs {
@@ -43,7 +42,7 @@ test "a hump's gain is green, and its loss is red" {
 
 test "at any width, a hump has its whole number if that fits, and then its mark if that does too" {
   place = Plaza(each(1, 10, plaza.last_stage))
-  record = each(Trace.new(), ride(place, current => pump(current)).speed_trace)
+  record = each(Trace.new(), ride(place, :good).speed_trace)
   gains = record.gains()
   for width in 24..=100 {
     var frame = Frame.new((width, label_rows))

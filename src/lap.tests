@@ -1,50 +1,52 @@
-import ./riders { Rider, many_hops, one_hop, pump, ride, ride_by_keys }
+import ./riders { Rider, by_keys, finishers, many_hops, one_hop, ride, ride_by, ride_with_path }
 import ./units { centimeter, meter }
 import ./wording { kmh }
 
 test "pumping in rhythm crosses the plaza, and better timing is faster" {
-  good = ride(Plaza(1), current => pump(current))
+  good = ride(Plaza(1), :good)
   lead_ms = each(0, 270)
-  sloppy = ride(Plaza(1), current => pump(current, lead_ms))
+  sloppy = ride(Plaza(1), :pumping(lead_ms))
   expect good.outcome == :finished and sloppy.outcome == :finished
   expect good.ticks + 2 * ticks_per_second < sloppy.ticks
 }
 
-test "a rider who keeps still stalls in the first third" {
-  move = each(Move.crouch, Move.stand)
-  ended = ride(Plaza(1), _ => move)
+test "a rider who keeps still, crouched or standing, stalls in the first third" {
+  ended = ride(Plaza(1), each(Rider.still, by_keys("0w")))
   expect ended.outcome == :stalled and ended.skater.x() < plaza.finish / 3
 }
 
 test "pumping the wrong way round, mashing keys or hopping all the time doesn't get across" {
-  backward = ride(Plaza(1), current => if pump(current) is :stand { :crouch } else { :stand })
-  mashing = ride(Plaza(1), current => if current.ticks / 10 % 2 == 0 { :crouch } else { :stand })
-  hopping = ride(Plaza(1), current => if current.skater.depth == 24 { :jump } else { :crouch })
+  backward = ride_by(Plaza(1), current => [
+    if Rider.good.moves(current).has(:stand) { :crouch } else { :stand },
+  ])
+  mashing =
+    ride_by(Plaza(1), current => [if current.ticks / 10 % 2 == 0 { :crouch } else { :stand }])
+  hopping = ride_by(Plaza(1), current => [if current.skater.depth == 24 { :jump } else { :crouch }])
   for ended in [backward, mashing, hopping] { expect ended.outcome != :finished }
 }
 
 test "a rider who has rolled back can pump out of the hollow and finish" {
   var has_rolled_back = false
-  ended = ride(Plaza(1), current => {
+  ended = ride_by(Plaza(1), current => {
     if current.skater.speed() < -meter { has_rolled_back = true }
-    if has_rolled_back { pump(current) } else { :crouch }
+    if has_rolled_back { Rider.good.moves(current) } else { [] }
   })
 
   expect has_rolled_back and ended.outcome == :finished
 }
 
 test "a jump that's aimed at the back of the first hump beats pumping alone" {
-  pumped = ride(Plaza(1), current => pump(current))
+  pumped = ride(Plaza(1), :good)
   var slope: skater.Slope? = none
-  jumped = ride(Plaza(1), current => {
+  jumped = ride_by(Plaza(1), current => {
     if slope is none { slope = current.last_landing.map(landed => landed.0.slope) }
     x = current.skater.x()
     if 2 * meter < x < 3 * meter {
-      :crouch
+      [:crouch]
     } else if 3 * meter <= x < 4 * meter {
-      :jump
+      [:jump]
     } else {
-      pump(current)
+      Rider.good.moves(current)
     }
   })
 
@@ -54,7 +56,7 @@ test "a jump that's aimed at the back of the first hump beats pumping alone" {
 test "hops that all land flat or uphill don't beat pumping alone" {
   takeoffs = [270, 1170, 2070, 2970, 3890, 4860, 5790, 6660].map(x => x * centimeter)
   var slopes = List<skater.Slope>()
-  hopped = ride(Plaza(1), current => {
+  hopped = ride_by(Plaza(1), current => {
     if current.last_landing is some((landing, tick)) and tick == current.ticks {
       slopes.push(landing.slope)
     }
@@ -62,19 +64,22 @@ test "hops that all land flat or uphill don't beat pumping alone" {
     x = current.skater.x()
     takeoff = takeoffs.first_where(at => -40 * centimeter <= x - at < 12 * centimeter)
     if takeoff is some(at) {
-      if x < at { :crouch } else { :jump }
+      if x < at { [:crouch] } else { [:jump] }
     } else {
-      pump(current)
+      Rider.good.moves(current)
     }
   })
 
   expect slopes.size >= takeoffs.size and not slopes.first_items(takeoffs.size).has(:downward)
   expect hopped.outcome == :finished
-  expect hopped.ticks >= ride(Plaza(1), current => pump(current)).ticks
+  expect hopped.ticks >= ride(Plaza(1), :good).ticks
 }
 
 fn on_fourth_crest(keys: Str) -> Lap {
-  ride_by_keys(keys, current => current.skater.x() >= current.plaza.humps[3].crest)
+  (place, rider) = (Plaza(1), by_keys(keys))
+  (_, path) = ride_with_path(place, current => rider.moves(current))
+  tick = path.find_where(each => each.x() >= place.humps[3].crest) else panic("it stopped short")
+  ride(place, rider, until: tick)
 }
 
 test "a hop in a hollow with a crouch in the air is no faster than the best single stand" {
@@ -85,8 +90,8 @@ test "a hop in a hollow with a crouch in the air is no faster than the best sing
 }
 
 test "a lap of such hops doesn't beat pumping alone" {
-  ended = ride_by_keys(many_hops, _ => false)
-  expect ended.outcome == :stalled or ended.ticks > Rider.good.ticks
+  ended = ride(Plaza(1), by_keys(many_hops))
+  expect ended.outcome == :stalled or ended.ticks > ride(Plaza(1), :good).ticks
 }
 
 test "whatever is pressed, a lap that's then left alone comes to an end" (
@@ -108,21 +113,15 @@ test "whatever is pressed, a lap that's then left alone comes to an end" (
 }
 
 test "every stage can be crossed by pumping alone" {
-  expect ride(
-    Plaza(each(2, 3, 5, 8, 13, 21, 50, 200, plaza.last_stage)),
-    current => pump(current),
-  ).outcome == :finished
+  place = Plaza(each(2, 3, 5, 8, 13, 21, 50, 200, plaza.last_stage))
+  expect ride(place, :good).outcome == :finished
 }
 
 test "the first stage's rhythm still works at the next, and fails as the roots grow" {
-  var rhythm = List<Move>()
-  first = ride(Plaza(1), current => {
-    rhythm.push(pump(current))
-    pump(current)
-  })
-
-  (same, next, later, much_later) =
-    (replay(rhythm, 1), replay(rhythm, 2), replay(rhythm, 5), replay(rhythm, 15))
+  first = ride(Plaza(1), :good)
+  rhythm = Rider.pressing(first.moves)
+  (same, next) = (ride(Plaza(1), rhythm), ride(Plaza(2), rhythm))
+  (later, much_later) = (ride(Plaza(5), rhythm), ride(Plaza(15), rhythm))
   expect same == first
   expect next.outcome == :finished and later.outcome == :finished
   expect 0 < ticks_lost(next) < ticks_lost(later)
@@ -130,13 +129,7 @@ test "the first stage's rhythm still works at the next, and fails as the roots g
 }
 
 // Compared with a rider who watches the ground.
-fn ticks_lost(ended: Lap) -> Int {
-  ended.ticks - ride(ended.plaza, current => pump(current)).ticks
-}
-
-fn replay(rhythm: [Move], stage: plaza.Stage) -> Lap {
-  ride(Plaza(stage), current => rhythm.get(current.ticks) else :crouch)
-}
+fn ticks_lost(ended: Lap) -> Int { ended.ticks - ride(ended.plaza, :good).ticks }
 
 test "a lap records its moves in order, and leaves out those that change nothing" {
   var current = Lap(Plaza(1))
@@ -147,15 +140,9 @@ test "a lap records its moves in order, and leaves out those that change nothing
 }
 
 test "a hump is crossed when the hollow after it is first reached, even in the air" {
-  rider = each(Rider.all)
-  var places = List<Int>()
-  ended = ride(Plaza(1), current => {
-    places.push(current.skater.x())
-    rider.move(current)
-  })
-
-  places.push(ended.skater.x())
-  expect ended.ticks == rider.ticks
+  (rider, ticks) = each(finishers)
+  (ended, path) = ride_with_path(Plaza(1), current => rider.moves(current))
+  expect ended.ticks == ticks
   expect ended.crossings
-    == ended.plaza.humps.filter_map(hump => places.find_where(x => x >= hump.to))
+    == ended.plaza.humps.filter_map(hump => path.find_where(each => each.x() >= hump.to))
 }

@@ -9,7 +9,7 @@ import extra/tui
 import ./ghost { recording_of }
 import ./lap { Lap, Move }
 import ./plaza { Plaza }
-import ./riders { Rider, many_hops, moves_of, pump, ride }
+import ./riders { Rider, many_hops, moves_of, pump, ride, ride_by }
 import ./wording { seconds }
 
 with Env = FakeEnv { vars: Map.of_pairs([("HOME", "/home")]), arguments: [] },
@@ -55,14 +55,14 @@ fn type_a_lap(start: Duration = 1s, lead_ms: Int = 120) {
 // Keys are pressed only between frames, so that the game rides exactly the lap that's planned here.
 fn type_moves(start: Duration, choose: fn(Lap) -> Move, keys: (Str, Str) = ("w", "s")) {
   Stdin.after(start, "\r")
-  _ = ride(Plaza(1), current => {
+  _ = ride_by(Plaza(1), current => {
     held: Move = if current.skater.stance is :standing { :stand } else { :crouch }
     move = if current.ticks % 2 == 0 { choose(current) } else { held }
     if move != held {
       Stdin.after(start + 10ms * current.ticks + 5ms, if move is :stand { keys.0 } else { keys.1 })
     }
 
-    move
+    [move]
   })
 }
 
@@ -454,7 +454,7 @@ fn State.ride(edit self, rider: Rider) {
   @app.restart()
   @app.go()
   while @app.phase is :riding {
-    @app.make_move(rider.move(@app.lap))
+    for move in rider.moves(@app.lap) { @app.make_move(move) }
     @app.tick()
   }
 }
@@ -467,8 +467,8 @@ fn State.finish(edit self, rider: Rider) {
 // Starts the stage again, and says whether its best time and its ghost are this rider's.
 fn State.races(take self, rider: Rider) -> Bool {
   @app.restart()
-  @app.records.best_ticks.get(1) == rider.ticks
-    and @app.ghost?.lap == ride(Plaza(1), current => rider.move(current))
+  best = ride(Plaza(1), rider)
+  @app.records.best_ticks.get(1) == best.ticks and @app.ghost?.lap == best
 }
 
 // Runs the game, chooses stage 1 and quits.
@@ -569,11 +569,11 @@ fn tying_the_good_rider() -> State {
   state.app.go()
   state.app.make_move(:stand)
   while state.app.phase is :riding {
-    state.app.make_move(Rider.good.move(state.app.lap))
+    state.app.make_move(pump(state.app.lap))
     state.app.tick()
   }
 
-  expect state.app.lap.ticks == Rider.good.ticks
+  expect state.app.lap.ticks == 2236
   state
 }
 

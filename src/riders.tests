@@ -1,7 +1,42 @@
-// Players for the tests.
+// The players that the tests use, and how they ride a lap on its own.
 import ./lap { Lap, Move, TimedMove }
 import ./plaza { Plaza }
+import ./skater { Skater }
 import ./units { meter }
+
+pub type Rider =
+  | good                                   // pumps, with each stroke centered
+  | late                                   // pumps 60 ms later than that
+  | pumping(lead_ms: Int)                  // pumps with some other timing
+  | jumping                                // pumps, and jumps 400 ms before each crest
+  | leaping(lead_ms: Int, crouch_ms: Int)  // does that with some other timing
+  | recovering                             // rolls back, jumps once, and then pumps
+  | hopping                                // hops once, as it runs out of speed
+  | still                                  // presses nothing, and so stalls
+  | pressing(List<TimedMove>)              // makes just these moves
+
+// Four riders who cross stage 1, with their times.
+pub const finishers: List<(Rider, Int)> = [
+  (:good, 2236),
+  (:late, 2336),
+  (:jumping, 2459),
+  (:recovering, 8971),
+]
+
+// The moves to make before the lap's next tick.
+pub fn Rider.moves(self, current: Lap) -> List<Move> {
+  match self {
+    :good => [pump(current)]
+    :late => [pump(current, 60)]
+    :pumping(lead_ms) => [pump(current, lead_ms)]
+    :jumping => [jump_at_crests(current, 400, 240)]
+    :leaping(lead_ms, crouch_ms) => [jump_at_crests(current, lead_ms, crouch_ms)]
+    :recovering => [recover(current)]
+    :hopping => [hop_when_slow(current)]
+    :still => []
+    :pressing(moves) => moves.filter(timed => timed.tick == current.ticks).map(timed => timed.move)
+  }
+}
 
 // Stands up through each hollow and crouches over each crest, starting `lead_ms` before it. A
 // stroke is centered when that's 120.
@@ -11,10 +46,9 @@ pub fn pump(current: Lap, lead_ms: Int = 120) -> Move {
   if ahead.tangent.up * speed > 0 { :stand } else { :crouch }
 }
 
-// Pumps, but jumps `lead_ms` before each crest, after crouching for `crouch_ms`. A full crouch
-// takes
-// 240.
-pub fn jump_at_crests(current: Lap, lead_ms: Int, crouch_ms: Int = 240) -> Move {
+// Pumps, but jumps `lead_ms` before each crest, after crouching for `crouch_ms`. It takes 240 ms to
+// crouch fully.
+fn jump_at_crests(current: Lap, lead_ms: Int, crouch_ms: Int) -> Move {
   (x, speed) = (current.skater.x(), current.skater.speed())
   if current.skater.motion is :flying(_) or speed <= 0 { return pump(current) }
   hump = current.plaza.humps.first_where(each => x < each.crest) else return pump(current)
@@ -24,7 +58,7 @@ pub fn jump_at_crests(current: Lap, lead_ms: Int, crouch_ms: Int = 240) -> Move 
 }
 
 // Keeps still until the board rolls back, jumps once on the way down, and then pumps.
-pub fn recover(current: Lap) -> Move {
+fn recover(current: Lap) -> Move {
   if current.last_landing is not none { return pump(current) }
   if current.skater.speed() < -meter { :jump } else { :crouch }
 }
@@ -34,34 +68,6 @@ pub fn hop_when_slow(current: Lap) -> Move {
   is_climbing = current.plaza.ground_at(current.skater.x()).tangent.up > 0
   is_slow = meter < current.skater.speed() < 3 * meter / 2
   if is_climbing and is_slow and current.last_landing is none { :jump } else { :crouch }
-}
-
-// Rides until the lap is over, or for two minutes.
-pub fn ride(place: Plaza, choose: fn(Lap) -> Move) -> Lap {
-  var current = Lap(place)
-  while current.outcome is none and current.ticks < 12_000 {
-    current.make_move(choose(current))
-    current.tick()
-  }
-
-  current
-}
-
-// Four laps of stage 1, with their times.
-pub table Rider | ticks: Int {
-  good          | 2236
-  late          | 2336
-  jumping       | 2459
-  recovering    | 8971
-}
-
-pub fn Rider.move(self, current: Lap) -> Move {
-  match self {
-    :good => pump(current)
-    :late => pump(current, 60)
-    :jumping => jump_at_crests(current, 400)
-    :recovering => recover(current)
-  }
 }
 
 // Each key follows the clock's hundredths at which it's pressed, and j is Space: "976w 996j 996s".
@@ -77,19 +83,15 @@ pub fn moves_of(keys: Str) -> List<TimedMove> {
   })
 }
 
-// Rides stage 1 by these keys, until the lap is over or `is_far_enough`.
-pub fn ride_by_keys(keys: Str, is_far_enough: fn(Lap) -> Bool) -> Lap {
-  moves = moves_of(keys)
-  var current = Lap(Plaza(1))
-  while current.outcome is none and not is_far_enough(current) {
-    for timed in moves {
-      if timed.tick == current.ticks { current.make_move(timed.move) }
-    }
+pub fn by_keys(keys: Str) -> Rider { :pressing(moves_of(keys)) }
 
-    current.tick()
-  }
-
-  current
+// Makes each move once it has waited so many ticks since the one before.
+pub fn by_steps(steps: [(Move, u8)]) -> Rider {
+  var tick = 0
+  :pressing(steps.map(((move, wait)) => {
+    tick += wait
+    TimedMove { tick, move }
+  }))
 }
 
 // Stands up in the hollow before hump 4, hops, crouches in the air and stands up again.
@@ -103,3 +105,37 @@ pub const many_hops = """
   1364w 1422s 1478w 1532s 1600w 1660s 1726w 1786s 1838w 1890s 1944w 1982s 2040w 2074s 2102w
   2122s 2134w 2146s 2150w
   """
+
+const two_minutes = 12_000
+
+// Rides until the lap is over, or its clock reads `until`.
+pub fn ride(place: Plaza, rider: Rider, until: Int = two_minutes) -> Lap {
+  ride_by(place, current => rider.moves(current), until)
+}
+
+// The same, for a test that watches the lap or has a rider of its own.
+pub fn ride_by(place: Plaza, choose: fn(Lap) -> List<Move>, until: Int = two_minutes) -> Lap {
+  var current = Lap(place)
+  while current.outcome is none and current.ticks < until {
+    for move in choose(current) { current.make_move(move) }
+    current.tick()
+  }
+
+  current
+}
+
+// Also returns the skater as they were at each reading of the clock, from 0 to the last.
+pub fn ride_with_path(
+  place: Plaza,
+  choose: fn(Lap) -> List<Move>,
+  until: Int = two_minutes,
+) -> (Lap, List<Skater>) {
+  var path = List<Skater>()
+  ended = ride_by(place, current => {
+    path.push(current.skater)
+    choose(current)
+  }, until)
+
+  path.push(ended.skater)
+  (ended, path)
+}

@@ -2,51 +2,29 @@
 // them unfair to compare with, so it has to set the saved records aside too.
 import json
 import ./ghost { replay }
-import ./lap { Lap, Move }
+import ./lap { Lap }
 import ./plaza { Plaza, Stage }
-import ./riders {
-  Rider, hop_when_slow, jump_at_crests, many_hops, moves_of, pump, recover, ride, ride_by_keys,
-}
+import ./riders { Rider, by_keys, finishers, many_hops, moves_of, ride, ride_by, ride_with_path }
 import ./units { centimeter, meter }
 
 test "a stage rides exactly as it did when its times were saved" {
-  expect [1, 2, 10].map(stage => ride(Plaza(stage), current => pump(current)).ticks)
-    == [2236, 2161, 2133]
-}
-
-type Style =
-  | pumping
-  | jumping(lead_ms: Int, crouch_ms: Int)
-  | hopping
-  | hopping_at(tick: Int)
-  | recovering
-  | keeping_still
-
-fn Style.move(self, current: Lap) -> Move {
-  match self {
-    :pumping => pump(current)
-    :jumping(lead_ms, crouch_ms) => jump_at_crests(current, lead_ms, crouch_ms)
-    :hopping => hop_when_slow(current)
-    :hopping_at(tick) => if current.ticks == tick { :jump } else { :crouch }
-    :recovering => recover(current)
-    :keeping_still => :crouch
-  }
+  expect [1, 2, 10].map(stage => ride(Plaza(stage), :good).ticks) == [2236, 2161, 2133]
 }
 
 // `path` is a hash of the rider's position, speed and depth at every tick. It notices a change
 // that's too small to move this lap's time, but could move another's.
-data Pinned { stage: Stage, style: Style, ticks: Int, path: Int }
+data Pinned { stage: Stage, rider: Rider, ticks: Int, path: Int }
 
 const pinned_laps = [
-  Pinned { stage: 1, style: :jumping(400, 240), ticks: 2459, path: 35231431 },
-  Pinned { stage: 1, style: :jumping(500, 100), ticks: 2925, path: 328934391 },
-  Pinned { stage: 10, style: :jumping(0, 240), ticks: 2083, path: 870780874 },
-  Pinned { stage: 10, style: :jumping(400, 100), ticks: 2388, path: 131186612 },
-  Pinned { stage: plaza.last_stage, style: :pumping, ticks: 2285, path: 886549066 },
-  Pinned { stage: 2, style: :hopping, ticks: 8423, path: 672275831 },
-  Pinned { stage: 10, style: :hopping_at(1304), ticks: 9017, path: 3272393 },
-  Pinned { stage: 1, style: :recovering, ticks: 8971, path: 641126548 },
-  Pinned { stage: 1, style: :keeping_still, ticks: 8906, path: 385583131 },
+  Pinned { stage: 1, rider: :jumping, ticks: 2459, path: 35231431 },
+  Pinned { stage: 1, rider: :leaping(500, 100), ticks: 2925, path: 328934391 },
+  Pinned { stage: 10, rider: :leaping(0, 240), ticks: 2083, path: 870780874 },
+  Pinned { stage: 10, rider: :leaping(400, 100), ticks: 2388, path: 131186612 },
+  Pinned { stage: plaza.last_stage, rider: :good, ticks: 2285, path: 886549066 },
+  Pinned { stage: 2, rider: :hopping, ticks: 8423, path: 672275831 },
+  Pinned { stage: 10, rider: by_keys("1304j 1305s"), ticks: 9017, path: 3272393 },
+  Pinned { stage: 1, rider: :recovering, ticks: 8971, path: 641126548 },
+  Pinned { stage: 1, rider: :still, ticks: 8906, path: 385583131 },
 ]
 
 fn hashed(hash: Int, numbers: [Int]) -> Int {
@@ -58,28 +36,21 @@ fn hashed(hash: Int, numbers: [Int]) -> Int {
   result
 }
 
-test "laps with jumps, flights off crests, rolling back and a stall ride exactly as they did" {
-  pinned = pinned_laps[each(0..pinned_laps.size)]
-  var path = 0
-  ended = ride(Plaza(pinned.stage), current => {
-    path = hashed(path, [current.skater.x(), current.skater.speed(), current.skater.depth])
-    pinned.style.move(current)
-  })
+fn Pinned.expect_same(self) {
+  (ended, path) = ride_with_path(Plaza(@stage), current => @rider.moves(current))
+  numbers = path[..ended.ticks].flat_map(each => [each.x(), each.speed(), each.depth])
+  expect (ended.ticks, hashed(0, numbers)) == (@ticks, @path)
+}
 
-  expect (ended.ticks, path) == (pinned.ticks, pinned.path)
+test "laps with jumps, flights off crests, rolling back and a stall ride exactly as they did" {
+  pinned_laps[each(0..pinned_laps.size)].expect_same()
 }
 
 test "a lap that pays for crouching in the air rides exactly as it did" {
-  var path = 0
-  ended = ride_by_keys(many_hops, current => {
-    path = hashed(path, [current.skater.x(), current.skater.speed(), current.skater.depth])
-    false
-  })
-
-  expect (ended.ticks, path) == (1665, 838881433)
+  Pinned { stage: 1, rider: by_keys(many_hops), ticks: 1665, path: 838881433 }.expect_same()
 }
 
-// Each Rider's moves, as they were saved when any crouch in the air was free.
+// The moves of each of the `finishers`, as they were saved when any crouch in the air was free.
 const earlier_ghosts: [Str; 4] = [
   """
     160w 261s 361w 461s 559w 652s 743w 830s 920w 1007s 1096w 1184s 1259w 1324s 1388w 1456s 1517w
@@ -105,9 +76,9 @@ const earlier_ghosts: [Str; 4] = [
 ]
 
 test "earlier ghosts that have no crouch to pay for still cross in their times" {
-  rider = each(Rider.all)
-  recording = Frozen.of(json.encode_raw(moves_of(earlier_ghosts[Int(rider)])))
-  expect replay(recording, Plaza(1), rider.ticks) is not none
+  i = each(0..finishers.size)
+  recording = Frozen.of(json.encode_raw(moves_of(earlier_ghosts[i])))
+  expect replay(recording, Plaza(1), finishers[i].1) is not none
 }
 
 type Event =
@@ -121,7 +92,7 @@ type Event =
   | put_back
   | stall
 
-fn event_between(before: Lap, move: Move, after: Lap) -> Event? {
+fn Pinned.event_between(self, before: Lap, after: Lap) -> Event? {
   if after.outcome == :stalled { return :stall }
   if after.last_landing is some((landing, tick)) and tick == after.ticks {
     if landing.is_put_back { return :put_back }
@@ -133,7 +104,7 @@ fn event_between(before: Lap, move: Move, after: Lap) -> Event? {
   }
 
   if before.skater.motion is :flying(_) or after.skater.motion is :rolling(_) { return none }
-  if move is not :jump or before.skater.depth == 0 { return :thrown_off }
+  if not @rider.moves(before).has(:jump) or before.skater.depth == 0 { return :thrown_off }
   if before.skater.speed() < 0 { return :backward_jump }
   if before.skater.depth == 24 { :full_jump } else { :partial_jump }
 }
@@ -142,13 +113,14 @@ fn event_between(before: Lap, move: Move, after: Lap) -> Event? {
 test "the pinned laps meet every kind of takeoff and landing, and a stall" {
   var seen = Set<Event>()
   for pinned in pinned_laps {
-    var current = Lap(Plaza(pinned.stage))
-    while current.outcome is none {
-      (before, move) = (copy current, pinned.style.move(current))
-      current.make_move(move)
-      current.tick()
-      if event_between(before, move, current) is some(event) { seen.add(event) }
-    }
+    var before = Lap(Plaza(pinned.stage))
+    ended = ride_by(Plaza(pinned.stage), current => {
+      if pinned.event_between(before, current) is some(event) { seen.add(event) }
+      before = current
+      pinned.rider.moves(current)
+    })
+
+    if pinned.event_between(before, ended) is some(event) { seen.add(event) }
   }
 
   expect seen == Set.of(Event.all)

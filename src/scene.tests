@@ -1,13 +1,7 @@
-import ./riders { Rider, ride }
+import ./riders { Rider, ride_with_path }
 
 fn path_of(rider: Rider) -> List<Skater> {
-  var path = List<Skater>()
-  _ = ride(Plaza(1), current => {
-    path.push(current.skater)
-    rider.move(current)
-  })
-
-  path
+  ride_with_path(Plaza(1), current => rider.moves(current)).1
 }
 
 fn drawn(size: (Int, Int), rider: Skater, ghost: Skater?) -> Frame {

@@ -1,9 +1,9 @@
 import ./lap { Lap }
-import ./riders { jump_at_crests, pump, recover, ride }
+import ./riders { Rider, ride, ride_by, ride_with_path }
 import ./units { Length, meter }
 
 test "a finished lap has a speed for every place and a gain for every hump" {
-  record = ride(Plaza(1), current => pump(current)).speed_trace
+  record = ride(Plaza(1), :good).speed_trace
   expect record.speeds.size == plaza.finish / sample_spacing + 1
   expect record.gains().size == Plaza(1).humps.size
 
@@ -16,12 +16,12 @@ test "the one hump that's pumped the wrong way round is the one that took the mo
   place = Plaza(1)
   botched = each(3, 4, 5, 8, 9, 12)
   hump = place.humps[botched]
-  ended = ride(place, current => {
+  ended = ride_by(place, current => {
     x = current.skater.x()
     if hump.from < x < hump.to {
-      if x < hump.crest { :crouch } else { :stand }
+      if x < hump.crest { [:crouch] } else { [:stand] }
     } else {
-      pump(current)
+      Rider.good.moves(current)
     }
   })
 
@@ -29,7 +29,7 @@ test "the one hump that's pumped the wrong way round is the one that took the mo
 }
 
 test "without pumping no hump gives anything, and the one that stops the board takes the most" {
-  ended = ride(Plaza(1), _ => :crouch)
+  ended = ride(Plaza(1), :still)
   gains = ended.speed_trace.gains()
   furthest = (ended.speed_trace.speeds.size - 1) * sample_spacing
   expect gave_most(gains) is none
@@ -37,10 +37,10 @@ test "without pumping no hump gives anything, and the one that stops the board t
 }
 
 // Pumps, but jumps over the hollow before this hump.
-fn jump_over_hollow(current: Lap, hump: Size) -> lap.Move {
+fn jump_over_hollow(current: Lap, hump: Size) -> List<lap.Move> {
   distance = current.plaza.humps[hump].from - current.skater.x()
-  if not 0 < distance < 4 * meter { return pump(current) }
-  if distance < meter { :jump } else { :crouch }
+  if not 0 < distance < 4 * meter { return Rider.good.moves(current) }
+  if distance < meter { [:jump] } else { [:crouch] }
 }
 
 test "a board that flies over a hollow is credited as if it had rolled, and pays for its landing" {
@@ -48,16 +48,10 @@ test "a board that flies over a hollow is credited as if it had rolled, and pays
 
   // In the last case, crouching too early costs the hump before even more than the landing does.
   (hump, worst) = each((4, 4), (8, 8), (12, 11))
-  var over: Skater? = none
-  ended = ride(place, current => {
-    if over is none and current.skater.x() >= place.humps[hump].from { over = current.skater }
-    jump_over_hollow(current, hump)
-  })
-
-  rider = over else panic("it never got there")
-  rolled = ride(place, current => {
-    move = jump_over_hollow(current, hump)
-    if move is :jump { :crouch } else { move }
+  (ended, path) = ride_with_path(place, current => jump_over_hollow(current, hump))
+  rider = first_at(path, place.humps[hump].from) else panic("it never got there")
+  rolled = ride_by(place, current => {
+    jump_over_hollow(current, hump).map(move => if move is :jump { :crouch } else { move })
   })
 
   // That's more than its speed, since it has height. The two riders pass the hollow out of step, so
@@ -72,20 +66,20 @@ test "a board that flies over a hollow is credited as if it had rolled, and pays
 
 test "a jump that overshoots a hump, or is still in the air at the finish, doesn't make it the best" {
   place = Plaza(1)
-  (hump, lead_ms) = each((9, 120), (13, 30))
+  (hump, rider) = each((9, Rider.good), (13, :pumping(30)))
   takeoff = place.humps[hump].crest - meter
-  ended = ride(place, current => {
+  ended = ride_by(place, current => {
     distance = takeoff - current.skater.x()
     if 0 < distance < 5 * meter / 2 {
-      :crouch
+      [:crouch]
     } else if -meter < distance <= 0 {
-      :jump
+      [:jump]
     } else {
-      pump(current, lead_ms)
+      rider.moves(current)
     }
   })
 
-  plain = ride(place, current => pump(current, lead_ms))
+  plain = ride(place, rider)
   expect ended.outcome == :finished and ended.ticks > plain.ticks
   expect gave_most(ended.speed_trace.gains()) == gave_most(plain.speed_trace.gains())
 }
@@ -107,18 +101,13 @@ fn first_at(log: [Skater], x: Length) -> Skater? { log.first_where(rider => ride
 test "the trace agrees with a log of the ride, through jumps, rolling back and a stall" {
   place = Plaza(each(1, 10))
   style = each(0..4)
-  var log = List<Skater>()
-  ended = ride(place, current => {
-    log.push(current.skater)
-    match style {
-      0 => jump_at_crests(current, 400, 100)
-      1 => jump_over_hollow(current, 4)
-      2 => recover(current)
-      else => :crouch
-    }
+  (ended, log) = ride_with_path(place, current => match style {
+    0 => Rider.leaping(400, 100).moves(current)
+    1 => jump_over_hollow(current, 4)
+    2 => Rider.recovering.moves(current)
+    else => Rider.still.moves(current)
   })
 
-  log.push(ended.skater)
   places = List.filled_by(plaza.finish / sample_spacing + 1, i => i * sample_spacing)
   expect ended.speed_trace.speeds
     == places.filter_map(x => first_at(log, x)).map(rider => rider.speed().abs())

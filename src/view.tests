@@ -2,7 +2,7 @@
 import ./lap { Move }
 import ./plaza
 import ./records
-import ./riders { Rider, hop_when_slow, moves_of, one_hop, pump }
+import ./riders { Rider, finishers, hop_when_slow, moves_of, one_hop, pump }
 import ./units { centimeter, meter }
 
 const up = "\x1b[A"
@@ -91,7 +91,7 @@ test "on every screen, each capital letter does just what its small letter does"
     1 => game.press("\r")
     2 => game.press("\rw")
     3 => game.press("\rp")
-    4 => game.ride_until(:late, Rider.late.ticks)
+    4 => game.ride_until(:late, 10_000)
     5 => game.finish(:late)
     else => game.ride_by_keys("", 10_000)
   }
@@ -521,7 +521,7 @@ test "any keys can be pressed on any screen, and the best times are kept" (
 fn Game.ride_until(edit self, rider: Rider, ticks: Int) {
   @app.go()
   while @app.phase is :riding and @app.lap.ticks < ticks {
-    @app.make_move(rider.move(@app.lap))
+    for move in rider.moves(@app.lap) { @app.make_move(move) }
     @app.tick()
   }
 
@@ -530,7 +530,7 @@ fn Game.ride_until(edit self, rider: Rider, ticks: Int) {
 
 // `found` is what the file holds by then.
 fn Game.finish(edit self, rider: Rider, found: records.Records = records.Records.new()) {
-  @ride_until(rider, rider.ticks)
+  @ride_until(rider, 10_000)
   @app.judge(found)
   @press("")
 }
@@ -754,14 +754,14 @@ test "the results name the humps that won and lost the most time, with or withou
 }
 
 test "at 80 by 24, the differences add up to the margin, beside all the other results" {
-  (rider, best) = (each(Rider.all), each(Rider.all))
+  ((rider, ticks), (best, best_ticks)) = (each(finishers), each(finishers))
   var game = against(best), alone = Game()
   game.finish(rider)
   alone.finish(rider)
   cells = game.differences()
   expect cells.size == 14
   expect cells.sum(cell => cell.words().get(1)?.replace(".", "").to_int() else panic("{cell}"))
-    == rider.ticks - best.ticks
+    == ticks - best_ticks
   if rider is :recovering and best is :good {
     expect cells[3] == "4: +32.29 s" and cells[5] == "6: +29.58 s"
   }
@@ -791,7 +791,7 @@ test "there are no time results for a first time, a stall or a best time without
 
   // Nor are there any until the file has been read, which may hold a time with no ghost.
   game.press("r")
-  game.ride_until(:good, Rider.good.ticks)
+  game.ride_until(:good, 10_000)
   expect game.app.phase == :judging and not game.has_time_results()
   _ = found.add(1, 2300)
   game.app.judge(found)
@@ -909,7 +909,7 @@ test "from 24 columns up, every number is whole or left out, before, during and 
       game.ride_until(:late, 2000)
       game.press("p")
     }
-    4 => game.ride_until(:recovering, Rider.recovering.ticks)
+    4 => game.ride_until(:recovering, 10_000)
     5 => game.finish(:recovering)
     6 => game.ride_by_keys("120j", 10_000)
     else => {
