@@ -1,64 +1,86 @@
-import ./riders { Rider, pump }
+import ./riders { Rider }
 
-// Rolls in, rides until the lap is over, and has it judged as it would be with no other copy
-// running.
-fn App.ride(edit self, choose: fn(Lap) -> Move) {
-  @go()
-  while @phase is :riding {
-    @make_move(choose(@lap))
-    @tick()
-  }
-
-  expect @last_lap_gap() is none
-  @judge(Records.new())
+// These times have no ghosts.
+pub fn best_times(times: [(Stage, Ticks)]) -> Records {
+  var result = Records.new()
+  for (stage, ticks) in times { _ = result.add(stage, ticks) }
+  result
 }
 
-// Rides the same stage again.
-fn App.finish(edit self, rider: Rider) {
-  @restart()
-  @ride(current => rider.moves(current)[0])
+// A game that has just started with these times, and is waiting on this stage.
+pub fn waiting_on(stage: Stage, saved: Records = Records.new()) -> App {
+  var game = App(saved)
+  game.choose_stage(stage)
+  expect game.lap.plaza.stage == stage
+  game
+}
+
+// Throughout the tests, to `ride` is to roll in or carry on, until the lap is over or its clock
+// reads `until`. That leaves a lap which has crossed the line waiting for its verdict.
+pub fn ride(edit game: App, rider: Rider, until: Int? = none) {
+  ride_by(edit game, current => rider.moves(current), until)
+}
+
+// The same, for a test that watches the lap or has a rider of its own.
+pub fn ride_by(edit game: App, choose: fn(Lap) -> List<Move>, until: Int? = none) {
+  game.go()
+  expect game.phase == :riding
+  while game.phase is :riding and not (until is some(ticks) and game.lap.ticks >= ticks) {
+    for move in choose(game.lap) { game.make_move(move) }
+    game.tick()
+  }
+}
+
+// To `finish` is to ride across the line and get a verdict. `found` stands for what the file holds.
+pub fn finish(edit game: App, rider: Rider, found: Records = Records.new()) {
+  ride(edit game, rider)
+  expect game.phase == :judging and game.last_lap_gap() is none
+  game.judge(found)
 }
 
 test "each finish is compared with the one before it, whether or not that was a best" {
   var game = App(Records.new())
-  game.finish(:good)
+  finish(edit game, :good)
   expect game.last_lap_gap() is none
-  game.finish(:jumping)
+  game.restart()
+  finish(edit game, :jumping)
   expect game.last_lap_gap() == LastLapGap { last_ticks: 2236, ticks_lost: 223 }
-  game.finish(:late)
+  game.restart()
+  finish(edit game, :late)
   expect game.last_lap_gap() == LastLapGap { last_ticks: 2459, ticks_lost: -123 }
-  game.finish(:late)
+  game.restart()
+  finish(edit game, :late)
   expect game.last_lap_gap() == LastLapGap { last_ticks: 2336, ticks_lost: 0 }
 }
 
 test "a finish isn't compared with a last lap on another stage, but does take its place" {
   var game = App(Records.new())
-  game.finish(:jumping)
+  finish(edit game, :jumping)
   game.next_lap()
-  game.ride(current => pump(current))
+  finish(edit game, :good)
   expect game.phase == :finished(:first) and game.last_lap_gap() is none
   game.restart()
   game.choose_stage(1)
-  game.finish(:late)
+  finish(edit game, :late)
   expect game.phase == :finished(:ahead(123)) and game.last_lap_gap() is none
-  game.finish(:good)
+  game.restart()
+  finish(edit game, :good)
   expect game.last_lap_gap() == LastLapGap { last_ticks: 2336, ticks_lost: -100 }
 }
 
 test "a stall or an abandoned lap on another stage leaves the last lap as it was" {
   var game = App(Records.new())
-  game.finish(:jumping)
+  finish(edit game, :jumping)
   game.next_lap()
   if each(true, false) {
-    game.ride(_ => :crouch)
-    expect game.phase == :stalled
+    ride(edit game, :still)
+    expect game.phase == :stalled and game.last_lap_gap() is none
   } else {
-    game.go()
-    game.tick()
+    ride(edit game, :still, until: 1)
   }
 
   game.restart()
   game.choose_stage(1)
-  game.finish(:late)
+  finish(edit game, :late)
   expect game.last_lap_gap() == LastLapGap { last_ticks: 2459, ticks_lost: -123 }
 }

@@ -6,10 +6,11 @@ import system { FakeDisk, FakeEnv, FakeLog, FakeStdin, FakeStdout }
 import tasks
 import unix { FakeTerminal }
 import extra/tui
+import ./app { best_times, waiting_on }
 import ./ghost { recording_of }
-import ./lap { Lap, Move }
-import ./plaza { Plaza }
-import ./riders { Rider, many_hops, moves_of, pump, ride, ride_by }
+import ./plaza { Plaza, Stage }
+import ./records { Ticks }
+import ./riders { Rider, by_keys, good_keys, many_hops, moves_of, ride, ride_by }
 import ./wording { seconds }
 
 with Env = FakeEnv { vars: Map.of_pairs([("HOME", "/home")]), arguments: [] },
@@ -19,6 +20,32 @@ with Env = FakeEnv { vars: Map.of_pairs([("HOME", "/home")]), arguments: [] },
   Stdin = FakeStdin { input: [], stays_open: true },
   Stdout, Console = FakeStdout.new(),
   Terminal = FakeTerminal.new()
+
+// A copy that has just started on the file as it is now, and has chosen stage 1.
+fn started() -> State {
+  saved = record_file.load()
+  State { app: waiting_on(1, saved), saved }
+}
+
+// Such a copy, just as this rider has crossed the line.
+fn at_the_line(rider: Rider) -> State {
+  var state = started()
+  app.ride(edit state.app, rider)
+  state
+}
+
+// Like `app.finish`, but the verdict comes from the file.
+fn State.finish(edit self, rider: Rider) {
+  app.ride(edit @app, rider)
+  @save_and_judge()
+}
+
+// Starts the stage again, and says whether its best time and its ghost are this rider's.
+fn State.races(take self, rider: Rider) -> Bool {
+  @app.restart()
+  best = ride(Plaza(1), rider)
+  @app.records.best_ticks.get(1) == best.ticks and @app.ghost?.lap == best
+}
 
 test "q quits, and the terminal is put back" {
   // If the q were lost, the program would rightly keep running.
@@ -46,29 +73,22 @@ test "it says so if there's no terminal" {
   expect main() == 1 and Log.lines.any(line => line.contains("can't use the terminal"))
 }
 
-// Rolls in on the first stage, and then presses each key when a good rider would. The lap is over
-// within 30 seconds.
-fn type_a_lap(start: Duration = 1s, lead_ms: Int = 120) {
-  type_moves(start, current => pump(current, lead_ms))
-}
-
-// Keys are pressed only between frames, so that the game rides exactly the lap that's planned here.
-fn type_moves(start: Duration, choose: fn(Lap) -> Move, keys: (Str, Str) = ("w", "s")) {
+// Rolls in on the first stage, and then presses this rider's keys for standing and crouching. They
+// come only between frames, so that the game rides exactly the lap that's planned here.
+fn type_a_lap(start: Duration, rider: Rider, keys: (Str, Str) = ("w", "s")) {
   Stdin.after(start, "\r")
-  _ = ride_by(Plaza(1), current => {
-    held: Move = if current.skater.stance is :standing { :stand } else { :crouch }
-    move = if current.ticks % 2 == 0 { choose(current) } else { held }
-    if move != held {
-      Stdin.after(start + 10ms * current.ticks + 5ms, if move is :stand { keys.0 } else { keys.1 })
-    }
-
-    [move]
+  planned = ride_by(Plaza(1), current => {
+    if current.ticks % 2 == 0 { rider.moves(current) } else { [] }
   })
+
+  for timed in planned.moves {
+    Stdin.after(start + 10ms * timed.tick + 5ms, if timed.move is :stand { keys.0 } else { keys.1 })
+  }
 }
 
 test "a best time is saved, and the next run begins on the grown plaza" {
   run_as_written()
-  type_a_lap()
+  type_a_lap(1s, :good)
   Signals.after(30s, :term)
   _ = main()
   expect record_file.load().best_ticks.get(1) is some(ticks) and 2200 < ticks < 2300
@@ -78,9 +98,9 @@ test "a best time is saved, and the next run begins on the grown plaza" {
 
 test "each best time is saved as soon as it's set" {
   run_as_written()
-  type_a_lap(1s, lead_ms: 30)
+  type_a_lap(1s, :pumping(30))
   Stdin.after(31s, "r")
-  type_a_lap(32s)
+  type_a_lap(32s, :good)
   Stdin.after(63s, "q")
   (code, first, second) = tasks.all(() => main(), () => saved_after(30s), () => saved_after(62s))
   expect code == 0 and second < first
@@ -89,9 +109,9 @@ test "each best time is saved as soon as it's set" {
 test "with Caps Lock on, I can ride the same lap, restart, hide the ghost, pause and quit" {
   run_as_written()
   Terminal.rows = 10
-  type_a_lap(1s)
+  type_a_lap(1s, :good)
   Stdin.after(31s, "R")
-  type_moves(32s, current => pump(current), ("W", "S"))
+  type_a_lap(32s, :good, ("W", "S"))
   for i, key in ["R", "\r", "G", "P", "P", "Q"] { Stdin.after(62s + 1s * i, key) }
 
   // If Q did nothing, the program would keep running.
@@ -122,7 +142,7 @@ fn saved_after(time: Duration) -> Int {
 test "a time that can't be saved is reported on the screen, and again at the end" {
   run_as_written()
   Fs.free_bytes = 0
-  type_a_lap()
+  type_a_lap(1s, :good)
   Stdin.after(30s, "q")
   expect main() == 1 and Stdout.out.contains("saved:")
   expect Log.lines.any(line => line.contains("can't save the best times"))
@@ -136,14 +156,10 @@ test "it won't start on records that it can't read" {
 }
 
 // Does what another copy of the game does when it sets these times.
-fn save_elsewhere(times: [(Int, Int)]) {
-  var theirs = Records.new()
-  for (stage, ticks) in times { _ = theirs.add(stage, ticks) }
-  record_file.save(theirs)
-}
+fn save_elsewhere(times: [(Stage, Ticks)]) { record_file.save(best_times(times)) }
 
 // Puts a file with just these times in the place of the one that's there.
-fn replace_file(times: [(Int, Int)]) {
+fn replace_file(times: [(Stage, Ticks)]) {
   io.remove(record_file.path())
   save_elsewhere(times)
 }
@@ -156,7 +172,7 @@ data Finish { exit_code: u8, screens: List<Text>, results: Text }
 fn finish_after<E>(meanwhile: fn() fails E) -> Finish {
   Terminal.rows = 10  // A low screen is quicker to draw.
   Stdin.after(500ms, "\x1b[D".repeat(3))
-  type_moves(1s, current => pump(current, if current.ticks < 1500 { 64 } else { 120 }))
+  type_a_lap(1s, :improving)
   Stdin.after(30s, "q")
   (screens, exit_code) = tasks.all(
     () => {
@@ -231,15 +247,15 @@ fn Trouble.begin(self) {
   }
 }
 
-fn on_stage_1(time: Int?) -> List<(Int, Int)> {
+fn on_stage_1(time: Ticks?) -> List<(Stage, Ticks)> {
   if time is some(ticks) { [(1, ticks)] } else { [] }
 }
 
 test "whoever set the best time, and whether or not it can save, no screen gives a false best" {
   run_as_written()
   set_time_limit(120s)
-  known: Int? = each(none, some(2000), some(9000))
-  theirs: Int? = each(none, some(1900), some(2304), some(2305))
+  known: Ticks? = each(none, some(2000), some(9000))
+  theirs: Ticks? = each(none, some(1900), some(2304), some(2305))
   trouble = each(Trouble.all)
   save_elsewhere(on_stage_1(known))
   finish = finish_after(() => {
@@ -274,8 +290,7 @@ test "best times outlast a file that's replaced by an older one, or deleted, dur
   run_as_written()
   is_deleted = each(false, true)
   save_elsewhere([(1, 2000), (3, 2000)])
-  var state = started()
-  state.ride(:good)
+  var state = at_the_line(:good)
   if is_deleted { io.remove(record_file.path()) } else { replace_file([(1, 9000)]) }
   state.save_and_judge()
   expect state.screen(24).contains("That's 2.36 s behind this stage's best.")
@@ -305,8 +320,7 @@ test "a replaced file gets my best back with its ghost, and keeps its own faster
   var first = started()
   first.finish(:good)
 
-  var state = started()
-  state.ride(:jumping)
+  var state = at_the_line(:jumping)
   io.save(record_file.path(), replacement)
   state.save_and_judge()
   expect record_file.load().best_ticks == Map.of_pairs([(1, 2236), (2, 2100)])
@@ -340,7 +354,7 @@ test "whatever becomes of the file, a finish leaves every best time in it, or el
   ])
   trouble = each(Trouble.all)
   record_file.save(known)
-  var state = at_finish(lead_ms: 120)
+  var state = at_the_line(:good)
   io.remove(record_file.path())
   if theirs != Records.new() { record_file.save(theirs) }
   trouble.begin()
@@ -365,6 +379,7 @@ test "whatever becomes of the file, a finish leaves every best time in it, or el
     expect record_file.load() == theirs
     Fs.free_bytes = 1_000_000
     file_details.chmod("/home/.local/state/buckled-plaza", 0x1c0)  // rwx
+    state.app.restart()
     state.finish(:late)
     expect state.warning.is_empty() and state.unsaved_times() is none
   }
@@ -375,21 +390,21 @@ test "whatever becomes of the file, a finish leaves every best time in it, or el
 test "a slower lap warns of a damaged file too, and the times are saved again once it's gone" {
   run_as_written()
   save_elsewhere([(1, 2000)])
-  var state = at_finish(lead_ms: 120)
+  var state = at_the_line(:good)
   io.save(record_file.path(), "shopping list")
   state.save_and_judge()
   expect state.app.phase == :finished(:behind(236)) and state.warning.contains("aren't saved")
   expect io.read_text(record_file.path()) == "shopping list"
 
   io.remove(record_file.path())
-  ride_stage_1(edit state.app, lead_ms: 120)
-  state.save_and_judge()
+  state.app.restart()
+  state.finish(:good)
   expect state.warning.is_empty() and record_file.load().best_ticks.get(1) == 2000
 }
 
 test "a lap that isn't judged yet when the player quits is still to be saved" {
   run_as_written()
-  state = at_finish(lead_ms: 120)
+  state = at_the_line(:good)
   expect state.unsaved_times() is some(times) and times.best_ticks.get(1) == 2236
   expect state.unsaved_times()?.ghosts.get(1) == recording_of(state.app.lap)
 }
@@ -397,7 +412,7 @@ test "a lap that isn't judged yet when the player quits is still to be saved" {
 test "quitting puts a deleted file back only for a finish that's still waiting to be judged" {
   run_as_written()
   save_elsewhere([(1, 2000)])
-  var state = at_finish(lead_ms: 120)
+  var state = at_the_line(:good)
   is_judged = each(true, false)
   if is_judged { state.save_and_judge() }
   io.remove(record_file.path())
@@ -409,7 +424,7 @@ test "quitting puts a deleted file back only for a finish that's still waiting t
 test "of copies that finish together, just one is told that the fastest time is its own best" {
   run_as_written()
   save_elsewhere([(1, 9000)])
-  copies = [120, 60, 120].map(lead_ms => at_finish(lead_ms))
+  copies = [Rider.good, :late, :good].map(rider => at_the_line(rider))
   simulate(only: [], () => {
     phases = tasks.map(copies, waiting => {
       var state = copy waiting
@@ -422,53 +437,6 @@ test "of copies that finish together, just one is told that the fastest time is 
   })
 
   expect record_file.load().best_ticks.get(1) == 2236
-}
-
-// A copy that started on the file as it is now, and has just crossed the line on stage 1.
-fn at_finish(lead_ms: Int) -> State {
-  var state = started()
-  ride_stage_1(edit state.app, lead_ms)
-  state
-}
-
-fn ride_stage_1(edit game: App, lead_ms: Int) {
-  game.restart()
-  game.choose_stage(1)
-  game.go()
-  while game.phase is :riding {
-    game.make_move(pump(game.lap, lead_ms))
-    game.tick()
-  }
-}
-
-// A copy that has just started on the file as it is now, and has chosen stage 1.
-fn started() -> State {
-  saved = record_file.load()
-  var state = State { app: App(saved), saved }
-  state.app.choose_stage(1)
-  state
-}
-
-// Rides the stage again, as far as the line.
-fn State.ride(edit self, rider: Rider) {
-  @app.restart()
-  @app.go()
-  while @app.phase is :riding {
-    for move in rider.moves(@app.lap) { @app.make_move(move) }
-    @app.tick()
-  }
-}
-
-fn State.finish(edit self, rider: Rider) {
-  @ride(rider)
-  @save_and_judge()
-}
-
-// Starts the stage again, and says whether its best time and its ghost are this rider's.
-fn State.races(take self, rider: Rider) -> Bool {
-  @app.restart()
-  best = ride(Plaza(1), rider)
-  @app.records.best_ticks.get(1) == best.ticks and @app.ghost?.lap == best
 }
 
 // Runs the game, chooses stage 1 and quits.
@@ -505,7 +473,8 @@ test "the results compare me with a faster lap that another copy saved during mi
   run_as_written()
   var ours = started()
   ours.finish(:jumping)
-  ours.ride(:late)
+  ours.app.restart()
+  app.ride(edit ours.app, :late)
   var theirs = started()
   theirs.finish(:good)
   ours.save_and_judge()
@@ -522,6 +491,7 @@ test "a time from before there were ghosts counts, and gets one only when it's b
   var state = started()
   state.finish(:late)
   expect state.app.phase == :finished(:behind(0)) and started().app.ghost is none
+  state.app.restart()
   state.finish(:good)
   expect state.app.phase == :finished(:ahead(100)) and state.app.time_differences() is none
   expect state.races(:good) and started().races(:good)
@@ -555,6 +525,7 @@ test "a ghost that can't be saved is raced, and is saved with its time on quitti
   var state = started()
   state.finish(:late)
   free_bytes = replace(edit Fs.free_bytes, 0)
+  state.app.restart()
   state.finish(:good)
   expect state.warning.contains("Your times aren't saved")
   expect state.races(:good) and started().races(:late)
@@ -563,28 +534,19 @@ test "a ghost that can't be saved is raced, and is saved with its time on quitti
   expect started().races(:good)
 }
 
-// Crosses the line in the good rider's time, but by other moves.
-fn tying_the_good_rider() -> State {
-  var state = started()
-  state.app.go()
-  state.app.make_move(:stand)
-  while state.app.phase is :riding {
-    state.app.make_move(pump(state.app.lap))
-    state.app.tick()
-  }
-
-  expect state.app.lap.ticks == 2236
-  state
-}
+// Crosses the line in the good rider's time, but with two more moves, which cancel out.
+const tying = by_keys("0w 0s {good_keys}")
 
 test "of equal times, the one that was saved first stands, even if the other was ridden first" {
   run_as_written()
-  var ours = tying_the_good_rider(), theirs = started()
+  var ours = at_the_line(tying), theirs = started()
+  expect ours.app.lap.ticks == 2236
   free_bytes = replace(edit Fs.free_bytes, 0)
   ours.save_and_judge()
   Fs.free_bytes = free_bytes
   expect not ours.races(:good)
   theirs.finish(:good)
+  ours.app.restart()
   ours.finish(:late)
   expect ours.app.ghost?.lap == theirs.app.lap and ours.warning.is_empty()
   expect ours.races(:good) and started().races(:good)
@@ -593,7 +555,7 @@ test "of equal times, the one that was saved first stands, even if the other was
 test "of copies that finish together, the ghost is the lap that was told it's the best" {
   run_as_written()
   save_elsewhere([(1, 9000)])
-  copies = [at_finish(lead_ms: 120), tying_the_good_rider(), at_finish(lead_ms: 60)]
+  copies = [at_the_line(:good), at_the_line(tying), at_the_line(:late)]
   simulate(only: [], () => {
     apps = tasks.map(copies, waiting => {
       var state = copy waiting
@@ -636,7 +598,7 @@ test "a lap that another copy saves during mine isn't my last lap" {
   ours.finish(:jumping)
   ours.app.next_lap()
   ours.app.choose_stage(1)
-  ours.ride(:late)
+  app.ride(edit ours.app, :late)
   var theirs = started()
   theirs.finish(:good)
   ours.save_and_judge()
@@ -650,6 +612,7 @@ test "a lap that couldn't be saved is my last lap, and its line gives way on a l
   Fs.free_bytes = 0
   var state = started()
   state.finish(:good)
+  state.app.restart()
   state.finish(:recovering)
   screen = state.screen(24)
   expect screen.lines()[3] == "67.35 s slower than your last lap (22.36 s)."
@@ -683,9 +646,9 @@ test "two laps from the keyboard are compared, if the line fits beside the warni
   Fs.free_bytes = 0
   (rows, fits) = each((24, true), (20, true), (19, false))
   Terminal.rows = rows
-  type_a_lap(1s)
+  type_a_lap(1s, :good)
   Stdin.after(31s, "r")
-  type_a_lap(32s)
+  type_a_lap(32s, :good)
   Stdin.after(63s, "q")
   (screens, _) = tasks.all(
     () => {

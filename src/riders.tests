@@ -1,4 +1,5 @@
-// The players that the tests use, and how they ride a lap on its own.
+// The players that the tests use, and how they ride a lap on its own. app.tests has them ride one
+// in the game.
 import ./lap { Lap, Move, TimedMove }
 import ./plaza { Plaza }
 import ./skater { Skater }
@@ -8,6 +9,7 @@ pub type Rider =
   | good                                   // pumps, with each stroke centered
   | late                                   // pumps 60 ms later than that
   | pumping(lead_ms: Int)                  // pumps with some other timing
+  | improving                              // is late for 15 s, and then good
   | jumping                                // pumps, and jumps 400 ms before each crest
   | leaping(lead_ms: Int, crouch_ms: Int)  // does that with some other timing
   | recovering                             // rolls back, jumps once, and then pumps
@@ -29,6 +31,7 @@ pub fn Rider.moves(self, current: Lap) -> List<Move> {
     :good => [pump(current)]
     :late => [pump(current, 60)]
     :pumping(lead_ms) => [pump(current, lead_ms)]
+    :improving => [pump(current, if current.ticks < 1500 { 64 } else { 120 })]
     :jumping => [jump_at_crests(current, 400, 240)]
     :leaping(lead_ms, crouch_ms) => [jump_at_crests(current, lead_ms, crouch_ms)]
     :recovering => [recover(current)]
@@ -93,6 +96,12 @@ pub fn by_steps(steps: [(Move, u8)]) -> Rider {
     TimedMove { tick, move }
   }))
 }
+
+// The good rider's lap of stage 1, which takes 22.36 s.
+pub const good_keys = """
+  160w 261s 361w 461s 559w 652s 743w 830s 920w 1007s 1096w 1184s 1259w 1324s 1388w 1456s 1517w
+  1574s 1642w 1711s 1781w 1848s 1904w 1955s 2007w 2060s 2114w 2166s
+  """
 
 // Stands up in the hollow before hump 4, hops, crouches in the air and stands up again.
 pub const one_hop = "976w 996j 996s 1004w"

@@ -4,7 +4,9 @@ import json
 import ./ghost { replay }
 import ./lap { Lap }
 import ./plaza { Plaza, Stage }
-import ./riders { Rider, by_keys, finishers, many_hops, moves_of, ride, ride_by, ride_with_path }
+import ./riders {
+  Rider, by_keys, finishers, good_keys, many_hops, moves_of, ride, ride_by, ride_with_path,
+}
 import ./units { centimeter, meter }
 
 test "a stage rides exactly as it did when its times were saved" {
@@ -52,10 +54,7 @@ test "a lap that pays for crouching in the air rides exactly as it did" {
 
 // The moves of each of the `finishers`, as they were saved when any crouch in the air was free.
 const earlier_ghosts: [Str; 4] = [
-  """
-    160w 261s 361w 461s 559w 652s 743w 830s 920w 1007s 1096w 1184s 1259w 1324s 1388w 1456s 1517w
-    1574s 1642w 1711s 1781w 1848s 1904w 1955s 2007w 2060s 2114w 2166s
-    """,
+  good_keys,
   """
     166w 268s 368w 468s 567w 661s 753w 842s 934w 1024s 1116w 1207s 1285w 1353s 1422w 1493s 1557w
     1619s 1692w 1767s 1843w 1915s 1977w 2033s 2090w 2148s 2208w 2267s
