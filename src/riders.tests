@@ -14,6 +14,7 @@ pub type Rider =
   | leaping(lead_ms: Int, crouch_ms: Int)  // does that with some other timing
   | recovering                             // rolls back, jumps once, and then pumps
   | hopping                                // hops once, as it runs out of speed
+  | dawdling                               // rocks in a hollow, too slowly to leave it
   | still                                  // presses nothing, and so stalls
   | pressing(List<TimedMove>)              // makes just these moves
 
@@ -36,6 +37,7 @@ pub fn Rider.moves(self, current: Lap) -> List<Move> {
     :leaping(lead_ms, crouch_ms) => [jump_at_crests(current, lead_ms, crouch_ms)]
     :recovering => [recover(current)]
     :hopping => [hop_when_slow(current)]
+    :dawdling => dawdle(current)
     :still => []
     :pressing(moves) => moves.filter(timed => timed.tick == current.ticks).map(timed => timed.move)
   }
@@ -43,7 +45,7 @@ pub fn Rider.moves(self, current: Lap) -> List<Move> {
 
 // Stands up through each hollow and crouches over each crest, starting `lead_ms` before it. A
 // stroke is centered when that's 120.
-pub fn pump(current: Lap, lead_ms: Int = 120) -> Move {
+fn pump(current: Lap, lead_ms: Int = 120) -> Move {
   speed = current.skater.speed()
   ahead = current.plaza.ground_at(current.skater.x() + speed * lead_ms / 1000)
   if ahead.tangent.up * speed > 0 { :stand } else { :crouch }
@@ -67,10 +69,15 @@ fn recover(current: Lap) -> Move {
 }
 
 // Keeps still, but hops when it's about to run out of speed on the way up a hump.
-pub fn hop_when_slow(current: Lap) -> Move {
+fn hop_when_slow(current: Lap) -> Move {
   is_climbing = current.plaza.ground_at(current.skater.x()).tangent.up > 0
   is_slow = meter < current.skater.speed() < 3 * meter / 2
   if is_climbing and is_slow and current.last_landing is none { :jump } else { :crouch }
+}
+
+// Pumps only while the board is slow.
+fn dawdle(current: Lap) -> List<Move> {
+  if current.skater.energy(current.plaza) < 5 * meter * meter { [pump(current)] } else { [] }
 }
 
 // Each key follows the clock's hundredths at which it's pressed, and j is Space: "976w 996j 996s".

@@ -1,8 +1,9 @@
 // A Session runs the view with no terminal.
+import ./app { best_times, waiting_on }
 import ./lap { Move }
-import ./plaza
-import ./records
-import ./riders { Rider, finishers, hop_when_slow, moves_of, one_hop, pump }
+import ./plaza { Plaza, Stage }
+import ./records { Records }
+import ./riders { Rider, by_keys, finishers, one_hop, ride, ride_with_path }
 import ./units { centimeter, meter }
 
 const up = "\x1b[A"
@@ -12,38 +13,74 @@ const left = "\x1b[D"
 
 type Game { app: App, session: ui.Session, screen: Text = "" }
 
-fn Game.new(size: (Int, Int) = (80, 24)) -> Game {
-  var game = Game { app: App(records.Records.new()), session: ui.Session.new(size) }
-  game.press("")
+// Waits on this stage, with these best times.
+fn Game.new(stage: Stage = 1, saved: Records = Records.new(), size: (Int, Int) = (80, 24)) -> Game {
+  showing(waiting_on(stage, saved), size)
+}
+
+fn showing(take state: App, size: (Int, Int) = (80, 24)) -> Game {
+  var game = Game { app: state, session: ui.Session.new(size) }
+  game.draw()
   game
+}
+
+// Waits on stage 1, where this rider has just set the best time, and so left a ghost.
+fn against(rider: Rider) -> Game {
+  var game = Game()
+  game.finish(rider)
+  game.press("r")
+  game
+}
+
+fn Game.draw(edit self, warning: Str? = none) {
+  edit state = @app
+  @screen = @session
+    .render((edit provider) => with ui.View = edit provider {
+      show(edit state)
+      if warning is some(message) { warn(message) }
+    })
+    .text()
 }
 
 fn Game.press(edit self, keys: Str) {
   @session.send_keys(keys)
-  edit state = @app
-  @screen =
-    @session.render((edit provider) => with ui.View = edit provider { show(edit state) }).text()
+  @draw()
+}
+
+fn Game.resize(edit self, columns: Int, rows: Int = 24) {
+  @session.resize((columns, rows))
+  @draw()
 }
 
 fn Game.wait(edit self, time: Duration) {
   for _ in 0..time.ms() / frame_time.ms() {
     @session.advance(frame_time)
-    @press("")
+    @draw()
   }
 }
 
-// Rides a lap, and has it judged as it would be with no other copy running.
-fn Game.ride(edit self, lead_ms: Int = 120) {
-  @ride_to_end(lead_ms)
-  @app.judge(records.Records.new())
-  @press("")
+// This and `finish` do what app.tests says, and draw only the screen that they end on.
+fn Game.ride(edit self, rider: Rider, until: Int? = none) {
+  app.ride(edit @app, rider, until)
+  @draw()
 }
 
-// Rolls in and pumps by the arrow keys until the lap is over.
-fn Game.ride_to_end(edit self, lead_ms: Int = 120) {
+fn Game.finish(edit self, rider: Rider, found: Records = Records.new()) {
+  app.finish(edit @app, rider, found)
+  @draw()
+}
+
+fn Game.judge(edit self, found: Records = Records.new()) {
+  @app.judge(found)
+  @draw()
+}
+
+// Unlike `ride`, this goes through the keys and draws every frame, so it's slow. It presses an
+// arrow for the good rider at every third frame, until the lap is over.
+fn Game.pump_by_arrows(edit self) {
   @press("\r")
   while @app.phase is :riding {
-    @press(if pump(@app.lap, lead_ms) is :stand { up } else { down })
+    @press(if Rider.good.moves(@app.lap).has(:stand) { up } else { down })
     @wait(3 * frame_time)
   }
 }
@@ -78,8 +115,7 @@ test "the arrows or w and s change the stance, and Space jumps" {
 
 // Draws this state on a new screen, and presses one key.
 fn pressing(key: Str, state: App) -> Game {
-  var game = Game { app: state, session: ui.Session.new((80, 24)) }
-  game.press("")
+  var game = showing(state)
   game.press(key)
   game
 }
@@ -91,9 +127,9 @@ test "on every screen, each capital letter does just what its small letter does"
     1 => game.press("\r")
     2 => game.press("\rw")
     3 => game.press("\rp")
-    4 => game.ride_until(:late, 10_000)
+    4 => game.ride(:late)
     5 => game.finish(:late)
-    else => game.ride_by_keys("", 10_000)
+    else => game.ride(:still)
   }
 
   for letter in "abcdefghijklmnopqrstuvwxyz".chars {
@@ -116,90 +152,68 @@ test "a landing's report names its slope, and the speed that was kept" {
 
 test "the header shows the rider's speed, and the results show the highest" {
   var game = Game()
-  game.ride()
+  game.finish(:good)
   expect game.screen.lines()[0].contains(" {kmh(game.app.lap.skater.speed())} km/h")
   expect game.screen.contains("at most {kmh(game.app.lap.top_speed)} km/h")
 }
 
-// Rolls in and rides by these keys, until the clock reads `ticks` or the lap is over.
-fn Game.ride_by_keys(edit self, keys: Str, ticks: Int) {
-  moves = moves_of(keys)
-  @app.go()
-  while @app.phase is :riding and @app.lap.ticks < ticks {
-    for timed in moves {
-      if timed.tick == @app.lap.ticks { @app.make_move(timed.move) }
-    }
-
-    @app.tick()
-  }
-
-  @press("")
-}
-
 test "the results' top speed counts a flight from the ramp, and leaves the gains as they were" {
   var game = Game()
-  game.ride_by_keys("120j", 167)
+  game.ride(by_keys("120j"), until: 167)
   expect game.header_items().has("18.4 km/h") and game.app.lap.skater.motion is :flying(_)
-  game.ride_by_keys("", 10_000)
+  game.ride(:still)
   expect game.screen.contains("Stalled") and game.screen.contains("84.79 s")
   expect game.screen.contains("at most 18.4 km/h")
   expect game.screen.lines()[22].words().list() == ["-1.2", "-1.1", "-13.4"]
 }
 
 // Rides until the lap is over, and expects the results to give the highest speed that the header
-// could have shown, after any key or tick. Returns the lap as it was at that moment.
-fn Game.expect_top_speed(edit self, choose: fn(Lap) -> Move) -> Lap {
+// could have shown, after any key or tick. Returns the lap as it was at that moment. It has to look
+// between a move and its tick, which `ride` can't.
+fn Game.expect_top_speed(edit self, choose: fn(Lap) -> List<Move>) -> Lap {
   var fastest = copy @app.lap
   @app.go()
   while @app.phase is :riding {
-    @app.make_move(if @app.lap.ticks < 6000 { choose(@app.lap) } else { :crouch })
-    if @app.lap.skater.speed().abs() > fastest.skater.speed().abs() { fastest = @app.lap }
+    moves: List<Move> = if @app.lap.ticks < 6000 { choose(@app.lap) } else { [:crouch] }
+    for move in moves {
+      @app.make_move(move)
+      if @app.lap.skater.speed().abs() > fastest.skater.speed().abs() { fastest = @app.lap }
+    }
+
     @app.tick()
     if @app.lap.skater.speed().abs() > fastest.skater.speed().abs() { fastest = @app.lap }
   }
 
-  @press("")
+  @draw()
   expect @screen.contains("at most {kmh(fastest.skater.speed())} km/h")
   fastest
 }
 
 test "whatever is pressed, the results' top speed is the highest at any moment" (
-  stage: plaza.Stage,
+  stage: Stage,
   steps: List<(Move, u8)>,
 ) {
-  var game = rolling_in_on(stage, 3000), rest = steps[..], waited = 0
+  var game = Game(stage, best_times([(stage, 3000)])), rest = steps[..], waited = 0
   _ = game.expect_top_speed(_ => {
-    (move, wait) = rest.first() else return :crouch
+    (move, wait) = rest.first() else return [:crouch]
     (rest, waited) = if waited < wait { (rest, waited + 1) } else { (rest[1..], 0) }
-    move
+    [move]
   })
 }
 
 test "the top speed can be at the very moment of a jump" {
   var game = Game()
-  fastest = game.expect_top_speed(current => if current.ticks == 200 { :jump } else { :crouch })
+  fastest = game.expect_top_speed(current => [if current.ticks == 200 { :jump } else { :crouch }])
   expect fastest.ticks == 200 and fastest.skater.motion is :flying(_)
 }
 
 test "the top speed can be on the way back, over ground that was ridden before" {
-  var game = rolling_in_on(plaza.last_stage, 3000)
+  var game = Game(plaza.last_stage, best_times([(plaza.last_stage, 3000)]))
   fastest = game.expect_top_speed(current => {
-    if current.skater.speed() < 0 { pump(current) } else { :stand }
+    if current.skater.speed() < 0 { Rider.good.moves(current) } else { [:stand] }
   })
 
   expect fastest.skater.speed() < 0
-}
-
-// Stage 12 of 12 has no time yet.
-fn rolling_in_on_stage_12(columns: Int) -> Game {
-  var times = records.Records.new()
-  _ = times.add(11, 3000)
-  var game = Game((columns, 24))
-  game.app = App(times)
-  game.press("")
-  game.press("\r")
-  game.wait(1180ms)
-  game
 }
 
 // The items are at least two spaces apart.
@@ -218,31 +232,10 @@ test "a narrow header leaves out the title, then the best time, then the stage" 
     (40, "Stage 12 of 12, 15.8 km/h, 1.18 s"),
     (24, "15.8 km/h, 1.18 s"),
   )
-  expect rolling_in_on_stage_12(columns).header_items().join(", ") == items
-}
-
-// Rocks in a hollow, too slowly to leave it, until the clock reads `ticks`.
-fn Game.dawdle_until(edit self, ticks: Int) {
-  while @app.phase is :riding and @app.lap.ticks < ticks {
-    is_slow = @app.lap.skater.energy(@app.lap.plaza) < 5 * meter * meter
-    if is_slow { @app.make_move(pump(@app.lap)) }
-    @app.tick()
-  }
-
-  expect @app.phase == :riding
-  @press("")
-}
-
-// Rolls in on this stage, whose best time this is.
-fn rolling_in_on(stage: plaza.Stage, best: records.Ticks) -> Game {
-  var times = records.Records.new()
-  _ = times.add(stage, best)
-  var game = Game()
-  game.app = App(times)
-  game.app.choose_stage(stage)
-  game.press("")
+  var game = Game(12, best_times([(11, 3000)]), (columns, 24))
   game.press("\r")
-  game
+  game.wait(1180ms)
+  expect game.header_items().join(", ") == items
 }
 
 // The longest time that the file can hold.
@@ -250,8 +243,9 @@ const slowest = 1 << 56
 
 test "at any width from 24 up, the header has as many whole items as fit" {
   (stage, best) = each((1, 999), (12, 12_345), (plaza.last_stage, slowest))
-  var game = rolling_in_on(stage, best)
-  game.dawdle_until(each(0, 118, 1000, 100_000))
+  var game = Game(stage, best_times([(stage, best)]))
+  game.ride(:dawdling, until: each(0, 118, 1000, 100_000))
+  expect game.app.phase == :riding
   title = "Buckled Plaza"
   stages = "Stage {stage} of {game.app.records.newest_stage()}"
   record = "Best {seconds(best)}"
@@ -261,8 +255,7 @@ test "at any width from 24 up, the header has as many whole items as fit" {
   // Items are three columns apart, and the gauges have room for "10.0 km/h" and "10.00 s".
   gauges_width = max(gauges[0].size, 9) + 3 + max(gauges[1].size, 7)
   for columns in 24..=100 {
-    game.session.resize((columns, 10))
-    game.press("")
+    game.resize(columns, 10)
     shown = choices.first_where(items => items.sum(item => item.size + 3) + gauges_width <= columns)
       else panic("the gauges don't fit")
     expect game.header_items() == shown + gauges
@@ -275,66 +268,52 @@ fn Game.expect_whole_lines(self) {
 
 test "at 80 columns, nothing that's said before, during or after a lap is cut short" {
   stage = each(1, 2, plaza.last_stage)
-  var game = rolling_in_on(stage, each(1, slowest))
-  for key in ["p", "r", "\r", " "] {
+  var game = Game(stage, best_times([(stage, each(1, slowest))]))
+  for key in ["\r", "p", "r", "\r", " "] {
     game.press(key)
     game.expect_whole_lines()
   }
 
   // A slow lap meets each piece of advice, and ends in the longest verdict.
   for ticks in 0..4000 by 50 {
-    game.dawdle_until(ticks)
+    game.ride(:dawdling, until: ticks)
     game.expect_whole_lines()
   }
 
   // On the last stage this rider is too slow to pump out of the first hollow, so it begins again.
-  if stage == plaza.last_stage { game.press("r\r") } else { game.dawdle_until(100_000) }
+  if stage == plaza.last_stage { game.press("r\r") } else { game.ride(:dawdling, until: 100_000) }
   is_stalling = each(false, true)
-  while game.app.phase is :riding {
-    game.app.make_move(if is_stalling { :crouch } else { pump(game.app.lap) })
-    game.app.tick()
+  if is_stalling {
+    game.press("s")
+    game.ride(:still)
+  } else {
+    game.finish(:good)
   }
 
-  game.app.judge(records.Records.new())
-  game.press("")
   game.expect_whole_lines()
   expect game.screen.contains(if is_stalling { "Stalled" } else { "That's" })
 }
 
 test "the advice for rolling back fits in 80 columns" {
   var game = Game()
-  game.press("\r")
-  while game.app.lap.skater.speed() >= 0 { game.app.tick() }
-  game.press("")
+  (_, path) = ride_with_path(Plaza(1), current => Rider.still.moves(current))
+  game.ride(:still, until: path.find_where(each => each.speed() < 0))
   expect game.screen.contains("Rolling back!") and game.screen.contains("or restart (r).")
 }
 
 test "a rider who's put back after a hop is told why" {
-  var game = Game()
-  game.ride()
-  game.press("\r")
-  game.press("\r")
-  while hop_when_slow(game.app.lap) is not :jump { game.app.tick() }
+  var game = Game(2, best_times([(1, 3000)]))
+  hop = ride(Plaza(2), :hopping).moves[0]
+  game.ride(:still, until: hop.tick)
   game.press(" ")
   game.wait(1s)
   expect game.screen.contains("You're back where you jumped")
 }
 
-// Rolls in on stage 10, and keeps still until it's time to jump.
-fn jumping_on_stage_10(tick: Int) -> Game {
-  var times = records.Records.new()
-  _ = times.add(9, 3000)
-  var game = Game()
-  game.app = App(times)
-  game.press("")
-  game.press("\r")
-  for _ in 0..tick { game.app.tick() }
-  game.press(" ")
-  game
-}
-
 test "a hop further up a climb lands uphill, even if the board would bounce back down" {
-  var game = jumping_on_stage_10(1304)
+  var game = Game(10, best_times([(9, 3000)]))
+  game.ride(:still, until: 1304)
+  game.press(" ")
   game.wait(580ms)
   expect game.screen.contains("13.62 s")
   expect game.screen.contains("Too slow to land there! You're back where you jumped.")
@@ -344,26 +323,19 @@ test "a hop further up a climb lands uphill, even if the board would bounce back
 }
 
 test "a hop back down a climb lands down the slope" {
-  var game = jumping_on_stage_10(1324)
+  var game = Game(10, best_times([(9, 3000)]))
+  game.ride(:still, until: 1324)
+  game.press(" ")
   game.wait(1s)
   expect game.screen.contains("Landed down the slope, and kept 4.1 of 10.2 km/h.")
 }
 
-test "a lap can be finished from the keyboard" {
-  var game = Game()
-  game.ride()
-  expect game.screen.contains("Across in 2")
-}
-
 test "a lap gets no verdict until it's judged, and then the stages that were found can be chosen" {
   var game = Game()
-  game.ride_to_end()
+  game.pump_by_arrows()
   game.press("\rr")
   expect game.screen.contains("Across in 2") and not game.screen.contains("That")
-  var found = records.Records.new()
-  _ = found.add(5, 2100)
-  game.app.judge(found)
-  game.press("")
+  game.judge(best_times([(5, 2100)]))
   game.press("r" + right.repeat(4))
   expect game.screen.contains("Stage 5 of 6   Best 21.00 s")
   game.press(right + right)
@@ -372,10 +344,10 @@ test "a lap gets no verdict until it's judged, and then the stages that were fou
 
 test "after a finish, Enter lets the roots grow, and r keeps them as they were" {
   var game = Game()
-  game.ride()
+  game.finish(:good)
   game.press("r")
-  expect game.app.lap == Lap(plaza.Plaza(1))
-  game.ride()
+  expect game.app.lap == Lap(Plaza(1))
+  game.finish(:good)
   game.press("\r")
   expect game.screen.contains("Stage 2")
     and game.screen.contains("Hump 12 has risen most, by 121 mm")
@@ -383,34 +355,34 @@ test "after a finish, Enter lets the roots grow, and r keeps them as they were" 
 
 test "a lap is compared with the best on its own stage" {
   var game = Game()
-  game.ride(lead_ms: 60)
+  game.finish(:late)
   expect game.screen.contains("the time to beat")
   game.press("r")
-  game.ride()
+  game.finish(:good)
   best = "Best {seconds(game.app.lap.ticks)}"
   expect game.screen.contains("a new best") and game.screen.contains(best)
 
   // The second stage happens to be faster, which says nothing about the first.
   game.press("\r")
   expect game.screen.contains("Stage 2 of 2") and game.screen.contains("No time yet")
-  game.ride()
+  game.finish(:good)
   expect game.screen.contains("the time to beat") and not game.screen.contains(best)
   game.press("r" + left)
   expect game.screen.contains("Stage 1 of 3") and game.screen.contains(best)
-  game.ride()
+  game.finish(:good)
   expect game.screen.contains("That ties")
   game.press("r")
-  game.ride(lead_ms: 60)
+  game.finish(:late)
   expect game.screen.contains("behind this stage's best") and game.screen.contains(best)
 }
 
 test "the verdict on the screen has this lap's time, and its margin from the best before it" {
   var game = Game()
-  game.ride(lead_ms: 60)
+  game.finish(:late)
   slow = game.app.lap.ticks
   expect game.screen.contains("Across in {seconds(slow)}. That's the time to beat on this stage.")
   game.press("r")
-  game.ride()
+  game.finish(:good)
   fast = game.app.lap.ticks
   margin = seconds(slow - fast)
   expect game.screen.contains(
@@ -418,7 +390,7 @@ test "the verdict on the screen has this lap's time, and its margin from the bes
   )
 
   game.press("r")
-  game.ride(lead_ms: 60)
+  game.finish(:late)
   game.wait(1s)
   expect game.screen.contains(
     "Across in {seconds(slow)}. That's {margin} behind this stage's best."
@@ -427,7 +399,7 @@ test "the verdict on the screen has this lap's time, and its margin from the bes
 
 test "r begins the same stage afresh from a ride, a pause or a stall, and keeps the best times" {
   var game = Game()
-  game.ride()
+  game.finish(:good)
   game.press("\r")
   times = copy game.app.records
   game.press("\r")
@@ -436,30 +408,26 @@ test "r begins the same stage afresh from a ride, a pause or a stall, and keeps 
   match each(0..3) {
     0 => {}
     1 => game.press("p")
-    else => while game.app.phase is :riding { game.app.tick() }
+    else => game.ride(:still)
   }
 
   game.press("r")
-  expect game.app.phase == :ready and game.app.lap == Lap(plaza.Plaza(2))
+  expect game.app.phase == :ready and game.app.lap == Lap(Plaza(2))
   expect game.app.records == times
 }
 
 test "finishing an earlier stage leads to the one after it, and the last stage leads to itself" {
   (stage, next) = each((1, 2), (plaza.last_stage, plaza.last_stage))
-  var times = records.Records.new()
-  _ = times.add(plaza.last_stage, 3000)
-  var game = Game()
-  game.app = App(times)
-  game.app.choose_stage(stage)
-  game.ride()
+  var game = Game(stage, best_times([(plaza.last_stage, 3000)]))
+  game.finish(:good)
   expect game.app.phase is :finished(_)
   game.press("\r")
-  expect game.app.phase == :ready and game.app.lap == Lap(plaza.Plaza(next))
+  expect game.app.phase == :ready and game.app.lap == Lap(Plaza(next))
 }
 
 test "only stages that have been reached can be chosen, and not during a lap" {
   var game = Game()
-  game.ride()
+  game.finish(:good)
   game.press("r" + right + right + right)
   expect game.app.lap.plaza.stage == 2
   game.press(left + left + left)
@@ -470,9 +438,7 @@ test "only stages that have been reached can be chosen, and not during a lap" {
 
 test "the roots don't grow after a stall" {
   var game = Game()
-  game.press("\r")
-  while game.app.phase is :riding { game.app.tick() }
-  game.press("")
+  game.ride(:still)
   expect game.screen.contains("Stalled") and game.screen.contains("No hump gave")
   game.press("\r")
   expect game.screen.contains("Stage 1") and game.app.phase == :ready
@@ -480,7 +446,7 @@ test "the roots don't grow after a stall" {
 
 test "the results name the humps that gave and took the most, and mark them on the trace" {
   var game = Game()
-  game.ride()
+  game.finish(:good)
   gains = game.app.lap.speed_trace.gains()
   best = gave_most(gains) else panic("no hump gave")
   worst = took_most(gains) else panic("no hump took")
@@ -493,10 +459,9 @@ test "the results name the humps that gave and took the most, and mark them on t
 }
 
 test "a screen of any size can be drawn" (columns: u8, rows: u8) {
-  var game = Game((Int(columns), Int(rows)))
+  var game = Game(size: (Int(columns), Int(rows)))
   game.press("\r ")
-  for _ in 0..500 { game.app.tick() }
-  game.press("")
+  game.ride(:still, until: 500)
 }
 
 test "any keys can be pressed on any screen, and the best times are kept" (
@@ -504,43 +469,14 @@ test "any keys can be pressed on any screen, and the best times are kept" (
   steps: List<(u8, u8)>,
 ) {
   keys = ["\r", up, down, left, right, " ", "p", "r", "g"]
-  var times = records.Records.new()
-  _ = times.add(2, 1)
-  var game = Game((Int(size.0) % 100, Int(size.1) % 30))
-  game.app = App(times)
+  var game = Game(3, best_times([(2, 1)]), (Int(size.0) % 100, Int(size.1) % 30))
   for (key, wait) in steps.first_items(30) {
     game.press(keys[key % keys.size])
     for _ in 0..wait { game.app.tick() }
-    game.app.judge(records.Records.new())
+    game.app.judge(Records.new())
   }
 
   expect game.app.records.best_ticks.get(2) == 1
-}
-
-// Rolls in if need be, and rides with a move at every tick until the clock reads `ticks`.
-fn Game.ride_until(edit self, rider: Rider, ticks: Int) {
-  @app.go()
-  while @app.phase is :riding and @app.lap.ticks < ticks {
-    for move in rider.moves(@app.lap) { @app.make_move(move) }
-    @app.tick()
-  }
-
-  @press("")
-}
-
-// `found` is what the file holds by then.
-fn Game.finish(edit self, rider: Rider, found: records.Records = records.Records.new()) {
-  @ride_until(rider, 10_000)
-  @app.judge(found)
-  @press("")
-}
-
-// Waits on stage 1, where this rider has the best time.
-fn against(rider: Rider) -> Game {
-  var game = Game()
-  game.finish(rider)
-  game.press("r")
-  game
 }
 
 fn Game.ghost_figure(self) -> skater.Skater {
@@ -555,7 +491,7 @@ fn centimeters(rider: skater.Skater) -> Int { (rider.x() + centimeter / 2) / cen
 
 test "the ghost rides on my clock, and pauses and restarts with me" {
   var game = against(:good)
-  game.ride_until(:late, 1000)
+  game.ride(:late, until: 1000)
   expect (centimeters(game.app.lap.skater), centimeters(game.ghost_figure())) == (3963, 4012)
   expect game.draws_figure() and not game.draws_mark()
   game.press("p")
@@ -568,10 +504,10 @@ test "the ghost rides on my clock, and pauses and restarts with me" {
 
 test "a ghost that's out of view has a mark at that side" {
   var ahead = against(:late), behind = against(:good)
-  ahead.ride_until(:good, 2000)
+  ahead.ride(:good, until: 2000)
   expect (centimeters(ahead.app.lap.skater), centimeters(ahead.ghost_figure())) == (11153, 10530)
   expect ahead.screen.lines()[1].starts_with("← ghost") and not ahead.draws_figure()
-  behind.ride_until(:recovering, 2000)
+  behind.ride(:recovering, until: 2000)
   expect centimeters(behind.app.lap.skater) == 1631
   expect behind.screen.lines()[1].ends_with("ghost →") and not behind.draws_figure()
 }
@@ -589,7 +525,7 @@ test "g hides or shows the figure and its mark, and that lasts" {
   expect game.screen.lines()[23].contains("g show ghost")
   game.finish(:late)
   game.press("g\r" + left)
-  game.ride_until(:recovering, each(1000, 2000))
+  game.ride(:recovering, until: each(1000, 2000))
   expect not game.draws_figure() and not game.draws_mark()
   game.press("g")
   expect game.draws_figure() or game.draws_mark()
@@ -603,9 +539,9 @@ test "only a new best replaces the ghost, and only on its own stage" {
   game.press("r")
   game.finish(:jumping)
   game.press("r")
-  game.ride_until(:good, 2200)
-  game.press("r\r")
-  while game.app.phase is :riding { game.app.tick() }
+  game.ride(:good, until: 2200)
+  game.press("r")
+  game.ride(:still)
   game.press("r")
   expect game.app.ghost?.lap == late
 
@@ -624,11 +560,19 @@ test "only a new best replaces the ghost, and only on its own stage" {
 }
 
 test "a ghost, shown or hidden, never changes how my lap rides" {
-  var alone = Game(), racing = against(:jumping)
-  racing.press(each("", "g"))
-  alone.ride()
-  racing.ride()
-  expect racing.app.lap == alone.app.lap
+  (stage, best) = each((1, Rider.jumping), (2, :late), (plaza.last_stage, :good))
+  saved = best_times([(plaza.last_stage, slowest)])
+  var alone = Game(stage, saved), raced = Game(stage, saved)
+  alone.pump_by_arrows()
+  expect alone.app.phase == :judging
+  raced.finish(best)
+  for keys in ["r", "rg"] {
+    var racing = showing(raced.app)
+    racing.press(keys)
+    expect racing.app.ghost is not none
+    racing.pump_by_arrows()
+    expect racing.app.lap == alone.app.lap
+  }
 }
 
 // Returns the line that gives the gap.
@@ -647,10 +591,10 @@ test "the gap is shown from each crossing until the next, with or without the fi
   )
   var game = against(best)
   game.press(each("", "g"))
-  game.ride_until(rider, from - 1)
+  game.ride(rider, until: from - 1)
   expect if from == 373 { game.gap() is none } else { game.gap() is some(gap) and gap != words }
   for ticks in [from, from + 100] {
-    game.ride_until(rider, ticks)
+    game.ride(rider, until: ticks)
     expect game.gap() == words
   }
 
@@ -662,11 +606,11 @@ test "the gap is shown from each crossing until the next, with or without the fi
 
 test "rolling back doesn't rewrite the gap, and advice and landing reports stay in view" {
   var game = against(:good)
-  game.ride_until(:recovering, 2000)
+  game.ride(:recovering, until: 2000)
   expect game.gap() == "Hump 3: 2.35 s behind"
   var said = Set<Text>()
   for ticks in 2000..4000 by 20 {
-    game.ride_until(:recovering, ticks)
+    game.ride(:recovering, until: ticks)
     expect game.gap() == "Hump 3: 2.35 s behind"
     for words in ["Rolling back!", "Crouched.", "Standing."] {
       if game.screen.contains(words) { said.add(words) }
@@ -675,22 +619,17 @@ test "rolling back doesn't rewrite the gap, and advice and landing reports stay 
 
   expect said.size == 3
   game.press("r")
-  game.ride_until(:jumping, 1064)
+  game.ride(:jumping, until: 1064)
   expect game.gap() is not none and game.screen.contains("Landed ")
 }
 
 const no_ghost = "This best time has no ghost. Beat it to leave one."
 
 test "with no time there's no gap, and a time without a ghost says so before the lap" {
-  var times = records.Records.new()
   has_time = each(false, true)
-  if has_time { _ = times.add(1, 2336) }
-  var game = Game()
-  game.app = App(times)
-  game.app.choose_stage(1)
-  game.press("")
+  var game = Game(saved: best_times(if has_time { [(1, 2336)] } else { [] }))
   expect game.screen.contains(no_ghost) == has_time and game.screen.contains("No pushing!")
-  game.ride_until(:good, 1000)
+  game.ride(:good, until: 1000)
   expect not game.screen.contains(no_ghost) and game.gap() is none
   expect not game.draws_figure() and not game.draws_mark()
   game.finish(:good)
@@ -781,21 +720,18 @@ test "a faster lap that another copy saved takes the place of the ghost that I r
 }
 
 test "there are no time results for a first time, a stall or a best time without a ghost" {
-  var game = Game(), found = records.Records.new()
+  var game = Game()
   game.finish(:late)
   expect not game.has_time_results()
-  game.press("r\r")
-  while game.app.phase is :riding { game.app.tick() }
-  game.press("")
+  game.press("r")
+  game.ride(:still)
   expect game.screen.contains("Stalled") and not game.has_time_results()
 
   // Nor are there any until the file has been read, which may hold a time with no ghost.
   game.press("r")
-  game.ride_until(:good, 10_000)
+  game.ride(:good)
   expect game.app.phase == :judging and not game.has_time_results()
-  _ = found.add(1, 2300)
-  game.app.judge(found)
-  game.press("")
+  game.judge(best_times([(1, 2300)]))
   expect game.screen.contains("by 0.64 s!") and not game.has_time_results()
 }
 
@@ -812,22 +748,16 @@ const punctuation = ascii_set(":.")
 
 test "a smaller screen leaves numbers out whole, and keeps the keys in view" {
   var game = against(:good)
-  if each(true, false) { game.finish(:recovering) } else { game.ride_until(:recovering, 6000) }
+  if each(true, false) { game.finish(:recovering) } else { game.ride(:recovering, until: 6000) }
   (numbers, differences) = (game.numbers(), game.differences())
   for rows in [3, 7, 8, 12, 14, 16, 24] {
     for columns in 1..80 {
-      game.session.resize((columns, rows))
-      game.press("")
+      game.resize(columns, rows)
       expect numbers.has_all(game.numbers())
       expect differences.strip_prefix(game.differences()) is not none
       if columns >= 24 and rows >= 12 { expect game.screen.contains("quit") }
     }
   }
-}
-
-fn Game.resize(edit self, columns: Int, rows: Int = 24) {
-  @session.resize((columns, rows))
-  @press("")
 }
 
 test "a narrow trace leaves out a hump's number if it doesn't fit, and keeps it if its mark doesn't" {
@@ -848,7 +778,7 @@ test "a narrow screen leaves out the hump that has risen most, and a landing's s
   grown.press("\r")
   grown.resize(29)
   expect grown.screen.lines().has("The roots have grown. Hump …")
-  landed.ride_by_keys(one_hop, 1020)
+  landed.ride(by_keys(one_hop), until: 1020)
   wide = copy landed.screen
   report =
     wide.lines().first_where(line => line.starts_with("Landed uphill")) else panic("it didn't land")
@@ -903,19 +833,16 @@ test "from 24 columns up, every number is whole or left out, before, during and 
   var game = against(:good)
   match each(0..8) {
     0 => game.press(right)
-    1 => game.ride_by_keys(one_hop, 1020)
-    2 => game.ride_until(:jumping, 2000)
+    1 => game.ride(by_keys(one_hop), until: 1020)
+    2 => game.ride(:jumping, until: 2000)
     3 => {
-      game.ride_until(:late, 2000)
+      game.ride(:late, until: 2000)
       game.press("p")
     }
-    4 => game.ride_until(:recovering, 10_000)
+    4 => game.ride(:recovering)
     5 => game.finish(:recovering)
-    6 => game.ride_by_keys("120j", 10_000)
-    else => {
-      game = rolling_in_on(plaza.last_stage, slowest)
-      game.press("r")
-    }
+    6 => game.ride(by_keys("120j"))
+    else => game = Game(plaza.last_stage, best_times([(plaza.last_stage, slowest)]))
   }
 
   game.expect_whole_numbers()
@@ -923,17 +850,9 @@ test "from 24 columns up, every number is whole or left out, before, during and 
 
 test "all fourteen differences fit beside a warning, even after a lap of over 1,000 s" {
   var game = against(:good)
-  game.press("\r")
-  game.dawdle_until(100_000)
-  game.ride_until(:good, 200_000)
-  game.app.judge(records.Records.new())
-  edit state = game.app
-  game.screen = game.session
-    .render((edit provider) => with ui.View = edit provider {
-      show(edit state)
-      warn("Your times aren't saved. ".repeat(6))
-    })
-    .text()
+  game.ride(:dawdling, until: 100_000)
+  game.finish(:good)
+  game.draw(warning: "Your times aren't saved. ".repeat(6))
   game.expect_whole_lines()
   expect game.differences().size == 14 and game.screen.contains("│14")
   expect game.last_lap_line() is not none
@@ -947,19 +866,16 @@ fn Game.last_lap_line(self) -> Text? {
   "{lines[row].trim_end()}"
 }
 
-fn Game.finish_again(edit self, rider: Rider) {
-  @press("r")
-  @finish(rider)
-}
-
 test "the results say how I did against my last lap, and the differences stay against the best" {
   var game = Game()
   game.finish(:good)
   expect game.last_lap_line() is none
-  game.finish_again(:jumping)
+  game.press("r")
+  game.finish(:jumping)
   expect game.screen.contains("That's 2.23 s behind this stage's best.")
   expect game.last_lap_line() == "2.23 s slower than your last lap (22.36 s)."
-  game.finish_again(:late)
+  game.press("r")
+  game.finish(:late)
   expect game.last_lap_line() == "1.23 s faster than your last lap (24.59 s)."
   game.expect_results_of_late_against_good()
 }
@@ -969,19 +885,18 @@ test "the last lap's line is shown even when it has the verdict's margin" {
   game.finish(:late)
   expect game.screen.contains("That ties this stage's best.")
   expect game.last_lap_line() == "The same time as your last lap."
-  game.finish_again(:good)
+  game.press("r")
+  game.finish(:good)
   expect game.screen.contains("That's a new best for this stage, by 1.00 s!")
   expect game.last_lap_line() == "1.00 s faster than your last lap (23.36 s)."
 }
 
 test "a stall or an abandoned lap gets no line, and doesn't make the game forget my last lap" {
   var game = against(:jumping)
-  game.press("\r")
-  while game.app.phase is :riding { game.app.tick() }
-  game.press("")
+  game.ride(:still)
   expect game.screen.contains("Stalled") and game.last_lap_line() is none
   game.press("r")
-  game.ride_until(:good, 500)
+  game.ride(:good, until: 500)
   game.press("r")
   expect game.last_lap_line() is none
   game.finish(:late)
@@ -1001,7 +916,7 @@ test "there's no line if my last lap was on another stage" {
   var game = Game()
   game.finish(:good)
   game.press("\r")
-  game.ride()
+  game.finish(:good)
   expect game.screen.contains("the time to beat") and game.last_lap_line() is none
 }
 
@@ -1013,19 +928,15 @@ fn Game.written_lines(self) -> List<Text> {
 }
 
 test "the last lap's line is the first to go on a low screen, and changes no other result" {
-  var game = Game(), times = records.Records.new()
   has_ghost = each(true, false)
-  if not has_ghost { _ = times.add(1, 2000) }
-  game.app = App(times)
-  game.app.choose_stage(1)
+  var game = Game(saved: best_times(if has_ghost { [] } else { [(1, 2000)] }))
   game.finish(:good)
 
   // This one has the same best time and ghost, but no last lap.
-  var restarted = Game()
-  restarted.app = App(game.app.records)
-  restarted.app.choose_stage(1)
+  var restarted = Game(saved: game.app.records)
   restarted.finish(:recovering)
-  game.finish_again(:recovering)
+  game.press("r")
+  game.finish(:recovering)
 
   // At 40 columns the keys take two rows, and the differences seven.
   (columns, line, rows_with_ghost, rows_without) = each(
@@ -1036,10 +947,8 @@ test "the last lap's line is the first to go on a low screen, and changes no oth
   // The screen shrinks to nothing, and grows again.
   for step in -24..=24 {
     rows = step.abs()
-    game.session.resize((columns, rows))
-    restarted.session.resize((columns, rows))
-    game.press("")
-    restarted.press("")
+    game.resize(columns, rows)
+    restarted.resize(columns, rows)
     if rows < if has_ghost { rows_with_ghost } else { rows_without } {
       expect game.screen == restarted.screen
     } else {
@@ -1054,8 +963,7 @@ test "the last lap's line is the first to go on a low screen, and changes no oth
 test "a very low screen shows the verdict before the keys" {
   var game = against(:good)
   game.finish(:late)
-  game.session.resize((80, 4))
-  game.press("")
+  game.resize(80, 4)
   expect game.screen.contains("That's 1.00 s behind this stage's best.")
 }
 
@@ -1063,8 +971,7 @@ test "a narrow screen leaves the last lap's numbers out whole" {
   var game = against(:good)
   game.finish(:recovering)
   for columns in 1..=44 {
-    game.session.resize((columns, 80))
-    game.press("")
+    game.resize(columns, 80)
     line = game.screen.lines()[3]
     digits = line.bytes.filter(byte => byte.is_digit())
     expect digits
