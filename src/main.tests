@@ -73,6 +73,11 @@ test "it says so if there's no terminal" {
   expect main() == 1 and Log.lines.any(line => line.contains("can't use the terminal"))
 }
 
+test "it says so if there's neither HOME nor XDG_STATE_HOME" {
+  Env.vars = Map()
+  expect main() == 2 and Log.lines == ["plaza: HOME: it isn't set"]
+}
+
 // Rolls in on the first stage, and then presses this rider's keys for standing and crouching. They
 // come only between frames, so that the game rides exactly the lap that's planned here.
 fn type_a_lap(start: Duration, rider: Rider, keys: (Str, Str) = ("w", "s")) {

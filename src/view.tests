@@ -3,7 +3,7 @@ import ./app { best_times, waiting_on }
 import ./lap { Move }
 import ./plaza { Plaza, Stage }
 import ./records { Records }
-import ./riders { Rider, by_keys, finishers, one_hop, ride, ride_with_path }
+import ./riders { Rider, by_keys, finishers, good_keys, one_hop, ride, ride_with_path }
 import ./units { centimeter, meter }
 
 const up = "\x1b[A"
@@ -100,6 +100,16 @@ test "the clock waits for Enter, keeps real time, and stops for a pause" {
   expect game.screen.contains("2.00 s")
   game.press("r")
   expect game.screen.contains("0.00 s") and game.app.phase == :ready
+}
+
+test "Enter carries on after a pause, as p does" {
+  var game = Game()
+  for key in ["\r", "p", "\r"] {
+    game.press(key)
+    game.wait(1s)
+  }
+
+  expect game.header_items().last() == "2.00 s" and game.app.phase == :riding
 }
 
 test "the arrows or w and s change the stance, and Space jumps" {
@@ -322,6 +332,16 @@ test "a hop further up a climb lands uphill, even if the board would bounce back
   expect (rider.x() - 2942 * centimeter).abs() <= centimeter / 2
 }
 
+test "a landing is reported for 1.5 s" {
+  var game = Game()
+  game.ride(by_keys(one_hop), until: 1153)
+  expect game.app.lap.last_landing is some((_, 1004))
+  expect game.screen.lines().has("Landed uphill, and kept 14.4 of 15.0 km/h.")
+  game.ride(:still, until: 1154)
+  expect game.screen.lines().has("Standing. Crouch over the next crest.")
+  expect not game.screen.contains("Landed")
+}
+
 test "a hop back down a climb lands down the slope" {
   var game = Game(10, best_times([(9, 3000)]))
   game.ride(:still, until: 1324)
@@ -351,6 +371,12 @@ test "after a finish, Enter lets the roots grow, and r keeps them as they were" 
   game.press("\r")
   expect game.screen.contains("Stage 2")
     and game.screen.contains("Hump 12 has risen most, by 121 mm")
+}
+
+test "a hump's rise is given in millimeters, until it's under one" {
+  (stage, rise) = each((66, "1 mm"), (67, "under 1 mm"))
+  game = Game(stage, best_times([(67, 3000)]))
+  expect game.screen.lines().has("The roots have grown. Hump 12 has risen most, by {rise}.")
 }
 
 test "a lap is compared with the best on its own stage" {
@@ -500,6 +526,15 @@ test "the ghost rides on my clock, and pauses and restarts with me" {
   expect game.screen == paused and game.draws_figure()
   game.press("r")
   expect game.ghost_figure() == skater.Skater.new()
+}
+
+test "a ghost of the very lap that I ride is hidden exactly behind me" {
+  var game = against(by_keys(good_keys))
+  game.ride(by_keys(good_keys), until: each(500, 1000, 1500, 2000))
+  shown = copy game.screen
+  game.press("g")
+  expect game.app.ghost is not none and shown.contains("g hide ghost")
+  expect game.screen == shown.replace("g hide ghost", "g show ghost")
 }
 
 test "a ghost that's out of view has a mark at that side" {
@@ -889,6 +924,16 @@ test "the last lap's line is shown even when it has the verdict's margin" {
   game.finish(:good)
   expect game.screen.contains("That's a new best for this stage, by 1.00 s!")
   expect game.last_lap_line() == "1.00 s faster than your last lap (23.36 s)."
+}
+
+test "a hundredth of a second is slower or faster than my last lap" {
+  var game = against(by_keys(good_keys))
+  game.finish(by_keys(good_keys.replace("2166s", "2170s")))
+  expect game.screen.contains("Across in 22.37 s.")
+  expect game.last_lap_line() == "0.01 s slower than your last lap (22.36 s)."
+  game.press("r")
+  game.finish(by_keys(good_keys))
+  expect game.last_lap_line() == "0.01 s faster than your last lap (22.37 s)."
 }
 
 test "a stall or an abandoned lap gets no line, and doesn't make the game forget my last lap" {
