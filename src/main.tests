@@ -407,6 +407,63 @@ test "a slower lap warns of a damaged file too, and the times are saved again on
   expect state.warning.is_empty() and record_file.load().best_ticks.get(1) == 2000
 }
 
+test "whichever call on the disk fails, a lap never ties with itself, and quitting saves it" {
+  run_as_written()
+  save_elsewhere([(1, 9000)])
+  waiting = at_the_line(:good)
+  var verdicts = List<app.Phase>(), has_warned_after_writing = false
+  for calls_before in 0..100 {
+    replace_file([(1, 2500)])
+    var state = copy waiting
+    Fs.failing_calls = [calls_before]
+    state.save_and_judge()
+    Fs.failing_calls = []
+    verdicts.push(state.app.phase)
+    if record_file.load().best_ticks.get(1) == 2236 and not state.warning.is_empty() {
+      has_warned_after_writing = true
+    }
+
+    state.save_on_quitting()
+    expect record_file.load().best_ticks.get(1) == 2236
+  }
+
+  // Only if the very first read fails is the lap judged without the file.
+  verdicts.dedup()
+  expect verdicts == [:finished(:ahead(9000 - 2236)), :finished(:ahead(2500 - 2236))]
+  expect has_warned_after_writing
+}
+
+test "a finish that never gets its turn at the file is judged by what's there when it gives up" {
+  run_as_written()
+  save_elsewhere([(1, 9000)])
+  var state = at_the_line(:good)
+  save_elsewhere([(1, 2500)])
+  (contents, verdict, reason) = each(
+    (`{"best_ticks":[[1,2300]]}`, records.Verdict.ahead(64), some("denied")),
+    (`{"best_ticks":[[1,2000]]}`, :behind(236), none),
+    ("shopping list", :ahead(9000 - 2236), some("JSON")),
+  )
+
+  // The save has to wait for its turn, and is then refused. The file changes while it waits.
+  turns = Disk.draft_in_turn.calls.size
+  Disk.draft_in_turn.answer_next(:failed(:busy))
+  Disk.draft_in_turn.answer_next(:failed(:denied))
+  _ = tasks.all(
+    () => state.save_and_judge(),
+    () => {
+      while Disk.draft_in_turn.calls.size == turns { _ = tasks.sleep(1us) }
+      Fs.write_file("/home/.local/state/buckled-plaza/records.json", contents)
+    },
+  )
+
+  expect state.app.phase == :finished(verdict) and io.read_text(record_file.path()) == contents
+  expect if reason is some(words) {
+    state.warning.contains(words)
+  } else {
+    state.warning.is_empty()
+  }
+}
+
 test "a lap that isn't judged yet when the player quits is still to be saved" {
   run_as_written()
   state = at_the_line(:good)
