@@ -8,7 +8,6 @@ import terminal
 import extra/term_ui as ui
 import ./app { App }
 import ./record_file
-import ./records { Records }
 import ./view
 
 // Skate across a plaza that tree roots have buckled, without pushing.
@@ -17,47 +16,24 @@ data Options is cli.Cli {}
 // How long the program has to finish after a signal such as SIGTERM.
 const time_to_stop = 5s
 
-// `saved` is the times that were in the file when this copy last read or wrote it.
-type State { app: App, saved: Records, warning: Text = "" }
+// `save_failure` says why the latest finish left some best times unsaved, if it did.
+type State { app: App, save_failure: Text? = none }
 
-// Returns none if there's nothing new to save. A new ghost always comes with a new time.
-fn State.unsaved_times(self) -> Records? {
-  times = @app.times_to_save()
-  if times.adds_to(@saved) { times } else { none }
-}
-
-// Returns the times that the file held just before. They're read even if nothing needs saving, or
-// if the save fails.
-fn State.try_to_save(edit self) -> Records {
-  // The file may have been replaced or deleted, so only reading it can say what it lacks.
-  @saved = record_file.load()
-  times = @unsaved_times() else return @saved
-  var found: Records? = none
-  {
-    record_file.save_and_read(times, edit found)
-    @saved = times
-  } catch e {
-    (@saved, @warning) = (Records.new(), "Your times aren't saved: {e}")
-  }
-
-  found else record_file.load()
-}
-
+// The lap gets its verdict whether or not it could be saved.
 fn State.save_and_judge(edit self) {
-  found = @try_to_save() catch e {
-    (@saved, @warning) = (Records.new(), "Your times aren't saved: {e}")
-    Records.new()
-  }
-
-  @app.judge(found)
-  @saved.merge(found)
-  if @unsaved_times() is none { @warning = "" }
+  attempt = record_file.read_and_save(@app.times_to_save())
+  @app.judge(attempt.found)
+  @save_failure = attempt.failure
 }
 
 // Saves what's still waiting, which includes a finish that the player quit before it was judged.
 fn State.save_on_quitting(edit self) {
   if @app.phase is :judging { @save_and_judge() }
-  if @unsaved_times() is some(times) { record_file.save(times) }
+  if @save_failure is not none { record_file.save(@app.records) }
+}
+
+fn State.warn_if_unsaved(self) {
+  if @save_failure is some(reason) { view.warn("Your times aren't saved: {reason}") }
 }
 
 // This runs once after each finish, since a wait for the disk would freeze a lap. A save that fails
@@ -73,7 +49,7 @@ fn run_on_screen(edit state: State) -> ui.Ending {
     ui.run(edit state, options, (edit draft, edit provider) => with ui.View = edit provider {
       view.show(edit draft.app)
       autosave(edit draft)
-      if not draft.warning.is_empty() { view.warn(draft.warning) }
+      draft.warn_if_unsaved()
     })
   })
 
@@ -89,7 +65,7 @@ fn main() -> u8 {
     return io.report(1, "plaza: can't read the best times in {path}: {e}")
   }
 
-  var state = State { app: App(saved), saved }
+  var state = State { app: App(saved) }
   ending = run_on_screen(edit state) catch e {
     return io.report(1, "plaza: can't use the terminal: {e}")
   }

@@ -9,7 +9,7 @@ import extra/tui
 import ./app { best_times, waiting_on }
 import ./ghost { recording_of }
 import ./plaza { Plaza, Stage }
-import ./records { Ticks }
+import ./records { Records, Ticks }
 import ./riders { Rider, by_keys, good_keys, many_hops, moves_of, ride, ride_by }
 import ./wording { seconds }
 
@@ -22,10 +22,7 @@ with Env = FakeEnv { vars: Map.of_pairs([("HOME", "/home")]), arguments: [] },
   Terminal = FakeTerminal.new()
 
 // A copy that has just started on the file as it is now, and has chosen stage 1.
-fn started() -> State {
-  saved = record_file.load()
-  State { app: waiting_on(1, saved), saved }
-}
+fn started() -> State { State { app: waiting_on(1, record_file.load()) } }
 
 // Such a copy, just as this rider has crossed the line.
 fn at_the_line(rider: Rider) -> State {
@@ -300,7 +297,7 @@ test "best times outlast a file that's replaced by an older one, or deleted, dur
   state.save_and_judge()
   expect state.screen(24).contains("That's 2.36 s behind this stage's best.")
   expect record_file.load().best_ticks == Map.of_pairs([(1, 2000), (3, 2000)])
-  expect state.warning.is_empty()
+  expect state.save_failure is none
 }
 
 test "if a replaced file can't be mended, the game warns, and exits with 1" {
@@ -376,8 +373,8 @@ test "whatever becomes of the file, a finish leaves every best time in it, or el
   state.save_and_judge()
   if is_complete { expect Fs.changes_tried == changes }
   is_unsaved = not is_complete and trouble is not :no_trouble
-  expect state.warning.contains("Your times aren't saved") == is_unsaved
-  expect (state.unsaved_times() is not none) == is_unsaved
+  expect state.screen(24).contains("Your times aren't saved") == is_unsaved
+  expect (state.save_failure is not none) == is_unsaved
 
   // A slower lap tries again.
   if is_unsaved {
@@ -386,7 +383,7 @@ test "whatever becomes of the file, a finish leaves every best time in it, or el
     file_details.chmod("/home/.local/state/buckled-plaza", 0x1c0)  // rwx
     state.app.restart()
     state.finish(:late)
-    expect state.warning.is_empty() and state.unsaved_times() is none
+    expect state.save_failure is none
   }
 
   expect [1, 2].map(stage => entry_on(record_file.load(), stage)) == fastest
@@ -398,13 +395,13 @@ test "a slower lap warns of a damaged file too, and the times are saved again on
   var state = at_the_line(:good)
   io.save(record_file.path(), "shopping list")
   state.save_and_judge()
-  expect state.app.phase == :finished(:behind(236)) and state.warning.contains("aren't saved")
+  expect state.app.phase == :finished(:behind(236)) and state.screen(24).contains("aren't saved")
   expect io.read_text(record_file.path()) == "shopping list"
 
   io.remove(record_file.path())
   state.app.restart()
   state.finish(:good)
-  expect state.warning.is_empty() and record_file.load().best_ticks.get(1) == 2000
+  expect state.save_failure is none and record_file.load().best_ticks.get(1) == 2000
 }
 
 test "whichever call on the disk fails, a lap never ties with itself, and quitting saves it" {
@@ -419,7 +416,7 @@ test "whichever call on the disk fails, a lap never ties with itself, and quitti
     state.save_and_judge()
     Fs.failing_calls = []
     verdicts.push(state.app.phase)
-    if record_file.load().best_ticks.get(1) == 2236 and not state.warning.is_empty() {
+    if record_file.load().best_ticks.get(1) == 2236 and state.save_failure is not none {
       has_warned_after_writing = true
     }
 
@@ -458,17 +455,18 @@ test "a finish that never gets its turn at the file is judged by what's there wh
 
   expect state.app.phase == :finished(verdict) and io.read_text(record_file.path()) == contents
   expect if reason is some(words) {
-    state.warning.contains(words)
+    state.save_failure?.contains(words) == true
   } else {
-    state.warning.is_empty()
+    state.save_failure is none
   }
 }
 
-test "a lap that isn't judged yet when the player quits is still to be saved" {
+test "a lap that isn't judged yet when the player quits is saved with its ghost" {
   run_as_written()
-  state = at_the_line(:good)
-  expect state.unsaved_times() is some(times) and times.best_ticks.get(1) == 2236
-  expect state.unsaved_times()?.ghosts.get(1) == recording_of(state.app.lap)
+  var state = at_the_line(:good)
+  state.save_on_quitting()
+  expect record_file.load().best_ticks.get(1) == 2236
+  expect record_file.load().ghosts.get(1) == recording_of(state.app.lap)
 }
 
 test "quitting puts a deleted file back only for a finish that's still waiting to be judged" {
@@ -589,10 +587,10 @@ test "a ghost that can't be saved is raced, and is saved with its time on quitti
   free_bytes = replace(edit Fs.free_bytes, 0)
   state.app.restart()
   state.finish(:good)
-  expect state.warning.contains("Your times aren't saved")
+  expect state.screen(24).contains("Your times aren't saved")
   expect state.races(:good) and started().races(:late)
   Fs.free_bytes = free_bytes
-  record_file.save(state.unsaved_times() else panic("there's nothing to save"))
+  state.save_on_quitting()
   expect started().races(:good)
 }
 
@@ -610,7 +608,7 @@ test "of equal times, the one that was saved first stands, even if the other was
   theirs.finish(:good)
   ours.app.restart()
   ours.finish(:late)
-  expect ours.app.ghost?.lap == theirs.app.lap and ours.warning.is_empty()
+  expect ours.app.ghost?.lap == theirs.app.lap and ours.save_failure is none
   expect ours.races(:good) and started().races(:good)
 }
 
@@ -638,7 +636,7 @@ fn State.screen(take self, rows: Int) -> Text {
   session
     .render((edit provider) => with ui.View = edit provider {
       view.show(edit state.app)
-      if not state.warning.is_empty() { view.warn(state.warning) }
+      state.warn_if_unsaved()
     })
     .text()
 }

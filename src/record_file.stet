@@ -22,23 +22,53 @@ pub fn load() -> Records {
 }
 
 // Adds these times to those in the file, which another copy of the game may have changed.
-pub fn save(ours: Records) {
-  var found: Records? = none
-  save_and_read(ours, edit found)
+pub fn save(ours: Records) { update(saved => combined(ours, saved)) }
+
+// `found` is what the file held just before the attempt, or no times if it couldn't be read.
+// `failure` says why our times aren't all in it, and is none if they are.
+pub data Attempt { found: Records, failure: Text? = none }
+
+// Reads the file, and saves whichever of these times it lacks.
+pub fn read_and_save(ours: Records) -> Attempt {
+  // The file may have been replaced or deleted, so only reading it can say what it lacks.
+  before = load() catch e { return unreadable("{e}") }
+  if not ours.adds_to(before) { return Attempt { found: before } }
+
+  // Another copy may get its turn first, so the times that count are those read in ours.
+  var in_our_turn: Records? = none
+  update(saved => {
+    in_our_turn = saved
+    combined(ours, saved)
+  }) catch failure {
+    // A save that got no turn looks again, since the file may have changed while it waited. One
+    // that did mustn't, since it may have failed after writing, and would find our own times.
+    found = in_our_turn else (load() catch e { return unreadable("{e}") })
+    return Attempt { found, failure: if ours.adds_to(found) { "{failure}" } else { none } }
+  }
+
+  Attempt { found: in_our_turn else panic("an update reads the file") }
 }
 
-// Also sets `found` to the times that were there before. No other copy can save in between. If the
-// save fails after reading them, they're still set.
-pub fn save_and_read(ours: Records, edit found: Records?) {
+fn unreadable(take reason: Text) -> Attempt { Attempt { found: Records.new(), failure: reason } }
+
+// Returns none if ours add nothing to those that are saved.
+fn combined(ours: Records, saved: Records) -> Records? {
+  if not ours.adds_to(saved) { return none }
+  var all = copy ours
+  all.merge(saved)
+  all
+}
+
+// Takes a turn at the file, in which no other copy can save, and replaces its times with what
+// `change` makes of them. If that's none, they stay as they are.
+fn update(change: fn(Records) -> Records?) {
   io.make_private_folders(folder())
   io.update(path(), wait: wait_for_turn, contents => {
     saved = if contents is some(bytes) { json.decode_saved<Records>(bytes) } else { Records.new() }
-    found = saved
+    changed = change(saved)
 
     // Handing back the same bytes leaves the file as it is.
-    if contents is some(bytes) and not ours.adds_to(saved) { return copy bytes }
-    var all = copy ours
-    all.merge(saved)
-    json.encode(all).into_bytes()
+    if changed is none and contents is some(bytes) { return copy bytes }
+    json.encode(changed else saved).into_bytes()
   })
 }
