@@ -149,5 +149,7 @@ Overflow and indexes are checked at run time, and the proofs are about calls tha
 | lap, speed_trace | One timed ride, and its trace |
 | ghost | A best lap ridden again, and how another compares with it |
 | records, record_file | Best times and their ghosts, and their file |
-| app, view, main | The game's state, its keys and screens, and the terminal |
+| app, main | The game's state, and the terminal |
+| view, controls | The clock and the choice of screen, and the keys |
+| header, lap_screen, results, widgets | The parts of the screen |
 | scene, picture, chart, wording | Drawing |

@@ -1,10 +1,12 @@
 // A Session runs the view with no terminal.
 import ./app { best_times, waiting_on }
-import ./lap { Move }
+import ./lap { Lap, Move }
 import ./plaza { Plaza, Stage }
 import ./records { Records }
 import ./riders { Rider, by_keys, finishers, good_keys, one_hop, ride, ride_with_path }
-import ./units { centimeter, meter }
+import ./speed_trace { gave_most, took_most }
+import ./units { centimeter }
+import ./wording { kmh, seconds, signed_kmh }
 
 const up = "\x1b[A"
 const down = "\x1b[B"
@@ -148,16 +150,6 @@ test "on every screen, each capital letter does just what its small letter does"
     expect capital.screen == small.screen and capital.app == small.app
     expect capital.session.has_quit() == small.session.has_quit()
   }
-}
-
-test "a landing's report names its slope, and the speed that was kept" {
-  (slope, start) = each(
-    (skater.Slope.downward, "Landed down the slope"),
-    (:level, "Landed flat"),
-    (:rising, "Landed uphill"),
-  )
-  expect landing_report(Landing { slope, speed_before: 5 * meter, speed_after: 2 * meter })
-    == "{start}, and kept 7.2 of 18.0 km/h."
 }
 
 test "the header shows the rider's speed, and the results show the highest" {
