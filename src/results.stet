@@ -12,11 +12,34 @@ import ./wording { kmh, seconds, signed_kmh, signed_seconds }
 
 const difference_gap = 3
 
-// These rows name the humps that won and lost the most time, and head the differences.
-const rows_above_table = 3
+// The time results have these rows above their table: two that name the humps that won and lost the
+// most, and a heading.
+const naming_rows = 2
+const rows_above_table = naming_rows + 1
 
-// The results keep this many rows for the speed trace and its heading.
-const least_trace_rows = 4
+// The speed trace keeps a heading, and a chart with one row of bars over its two of labels.
+const trace_heading_rows = 1
+const least_chart_rows = 3
+
+// How the rows below the summary are shared out. The chart takes whatever is left.
+data Layout {
+  names_humps: Bool = false,
+  table_rows: Int? = none,  // none if there's no room for a row under the table's heading
+  // How many rows are over once every result has its own. It's negative if any is left out.
+  spare_rows: Int,
+}
+
+// With no time results, the trace's heading is above these rows, and only the chart is in them.
+fn Layout.new(rows: Size, grid: Grid?) -> Layout {
+  whole_table = grid?.rows() else return Layout { spare_rows: rows - least_chart_rows }
+  for_times = rows - trace_heading_rows - least_chart_rows
+  for_table = for_times - rows_above_table
+  Layout {
+    names_humps: for_times >= naming_rows,
+    table_rows: if for_table > 0 { min(whole_table, for_table) } else { none },
+    spare_rows: for_table - whole_table,
+  }
+}
 
 // The last lap's line gets a row only if all the other results can spare one. That's measured below
 // the line, so it's kept for the next pass. A `with_size` around the summary would need no state,
@@ -25,8 +48,22 @@ pub fn show(app: App) {
   ui.with_state("results", "", false, try_decode<Bool>, encode_to<Bool>, (edit has_spare_row) => {
     gap = if has_spare_row { app.last_lap_gap() } else { none }
     summary(app, gap)
-    line_rows = if gap is none { 0 } else { 1 }
-    has_spare_row = details(app) + line_rows > 0
+    differences = app.time_differences()
+
+    // Out here, the heading gets its row before the keys do.
+    if differences is none { trace_heading(app.lap) }
+    ui.with_size((columns, rows) => {
+      grid = differences.map(each => Grid(each, columns))
+      layout = Layout(rows, grid)
+      if grid is some(shown) {
+        time_results(shown, layout)
+        trace_heading(app.lap)
+      }
+
+      speed_chart(app.lap, :fill)
+      line_rows = if gap is none { 0 } else { 1 }
+      has_spare_row = layout.spare_rows + line_rows > 0
+    })
 
     // A change makes the view run again before it's painted.
     _ = ui.has_changed("room", "{has_spare_row}")
@@ -85,23 +122,12 @@ fn last_lap_text(gap: LastLapGap) -> Text {
   "{seconds(gap.ticks_lost.abs())} {pace} than your last lap ({seconds(gap.last_ticks)})."
 }
 
-// Draws the rest of the results. Returns the rows that it could spare, or minus those it lacks.
-fn details(app: App) -> Int {
-  differences = app.time_differences() else return speed_results(app.lap)
-  var spare_rows = 0
-  ui.with_size((columns, rows) => {
-    grid = Grid(differences, columns)
-    time_results(differences, grid, rows - least_trace_rows)
-    _ = speed_results(app.lap)
-    spare_rows = rows - least_trace_rows - rows_above_table - grid.rows()
-  })
-
-  spare_rows
+fn time_results(grid: Grid, layout: Layout) {
+  if layout.names_humps { name_humps(grid.differences) }
+  if layout.table_rows is some(rows) { difference_table(grid, rows) }
 }
 
-// Draws as many of its lines as there are `rows` for.
-fn time_results(differences: [Int], grid: Grid, rows: Int) {
-  if rows < 2 { return }
+fn name_humps(differences: [Int]) {
   number_line(
     if won_most(differences) is some(i) {
       "Won most time on hump {i + 1}: {seconds(-differences[i])}."
@@ -117,29 +143,30 @@ fn time_results(differences: [Int], grid: Grid, rows: Int) {
       "Lost time on no hump."
     }
   )
-
-  if rows <= rows_above_table { return }
-  ui.label("Each hump's time minus the ghost's, so + is slower:", style: Style { dim: true })
-  difference_table(differences, grid, rows - rows_above_table)
 }
 
 // The differences, laid out for a width.
-type Grid { cells: List<Text>, per_row: Size }
+type Grid { differences: List<Int>, cells: List<Text>, per_row: Size }
 
 fn Grid.new(differences: [Int], columns: Size) -> Grid {
   amounts = differences.map(difference => signed_seconds(difference))
   widest = amounts.map(amount => amount.size).max() else panic("a plaza has humps")
   cells = List.filled_by(amounts.size, i => "{i + 1}: ".pad_start(4) + amounts[i].pad_start(widest))
-  Grid { per_row: (columns + difference_gap) / (cells[0].size + difference_gap), cells }
+  Grid {
+    per_row: (columns + difference_gap) / (cells[0].size + difference_gap),
+    cells,
+    differences,
+  }
 }
 
 fn Grid.rows(self) -> Int {
   if @per_row == 0 { 0 } else { @cells.size.ceil_div(@per_row) }
 }
 
-fn difference_table(differences: [Int], grid: Grid, rows: Int) {
-  Grid { cells, per_row } = grid
-  for row in 0..min(grid.rows(), rows) {
+fn difference_table(grid: Grid, rows: Int) {
+  Grid { differences, cells, per_row } = grid
+  ui.label("Each hump's time minus the ghost's, so + is slower:", style: Style { dim: true })
+  for row in 0..rows {
     ui.row(
       gap: difference_gap,
       () => for i in row * per_row..min((row + 1) * per_row, cells.size) {
@@ -149,18 +176,9 @@ fn difference_table(differences: [Int], grid: Grid, rows: Int) {
   }
 }
 
-// Returns the rows that it could spare, or minus those it lacks.
-fn speed_results(ended: Lap) -> Int {
+fn trace_heading(ended: Lap) {
   number_line(
     "Speed across the plaza, at most {kmh(ended.top_speed)} km/h, and each hump's gain:",
     style: Style { dim: true },
   )
-
-  var rows_with_heading = 0
-  ui.with_size((_, rows) => {
-    speed_chart(ended, :fill)
-    rows_with_heading = rows + 1
-  })
-
-  rows_with_heading - least_trace_rows
 }
