@@ -762,25 +762,22 @@ test "there are no time results for a first time, a stall or a best time without
   expect game.screen.contains("by 0.64 s!") and not game.has_time_results()
 }
 
-// Returns the numbers that are shown, apart from those in the header and the chart.
-fn Game.numbers(self) -> Set<Text> {
-  lines = @screen.lines()[1..].filter(line => not line.contains("│"))
-  words = lines
+// The rows below the header that have words, which leaves out the strip and the trace.
+fn Game.sentences(self) -> Text {
+  @screen.lines()[1..]
+    .filter(line => not line.contains("│"))
     .filter(line => line.contains(":") or line.bytes.any(byte => byte.is_letter()))
-    .flat_map(line => line.replace("…", " ").words().map(word => "{word.trim_chars(punctuation)}"))
-  Set.of(words.filter(word => word.bytes.any(byte => byte.is_digit())))
+    .join("\n")
 }
-
-const punctuation = ascii_set(":.")
 
 test "a smaller screen leaves numbers out whole, and keeps the keys in view" {
   var game = against(:good)
   if each(true, false) { game.finish(:recovering) } else { game.ride(:recovering, until: 6000) }
-  (numbers, differences) = (game.numbers(), game.differences())
+  (numbers, differences) = (Set.of(numbers_in(game.sentences())), game.differences())
   for rows in [3, 7, 8, 12, 14, 16, 24] {
     for columns in 1..80 {
       game.resize(columns, rows)
-      expect numbers.has_all(game.numbers())
+      expect numbers_in(game.sentences()).all(number => numbers.has(number))
       expect differences.strip_prefix(game.differences()) is not none
       if columns >= 24 and rows >= 12 { expect game.screen.contains("quit") }
     }
@@ -814,16 +811,17 @@ test "a narrow screen leaves out the hump that has risen most, and a landing's s
   expect landed.screen.lines().has("{report.trim_suffix("15.0 km/h.")}…")
 }
 
-fn numbers_in(line: Str) -> List<Text> {
+// Each number keeps its sign.
+fn numbers_in(text: Str) -> List<Text> {
   var spaced = ""
-  for char in line.chars {
+  for char in text.chars {
     if char is not '0'..='9' | '.' { spaced.push(' ') }
     if char is '0'..='9' | '.' | '+' | '-' { spaced.push_char(char) }
   }
 
   spaced.words()
     .filter(word => word.bytes.any(byte => byte.is_digit()))
-    .map(word => "{word.trim_chars(punctuation)}")
+    .map(word => "{word.trim_chars(".")}")
 }
 
 // The numbers of the trace's humps and of the strip's crests go by their places, so chart.tests and
@@ -1009,9 +1007,8 @@ test "a narrow screen leaves the last lap's numbers out whole" {
   game.finish(:recovering)
   for columns in 1..=44 {
     game.resize(columns, 80)
-    line = game.screen.lines()[3]
-    digits = line.bytes.filter(byte => byte.is_digit())
-    expect digits
-      == (if columns < 6 { "" } else if columns < 41 { "6735" } else { "67352236" }).bytes
+    whole: List<Text> = ["67.35", "22.36"]
+    shown = if columns < 6 { 0 } else if columns < 41 { 1 } else { 2 }
+    expect numbers_in(game.screen.lines()[3]) == whole.first_items(shown)
   }
 }
