@@ -31,14 +31,16 @@ const level_limit = one / 20
 // The speed is along the surface, and is negative when rolling back.
 pub data Roll { x: Length, speed: Speed }
 
+// How the board left the ground: a crest threw it off, or the rider jumped from this crouch.
+pub type Launch = thrown_off | jumped(Depth)
+
 pub data Flight {
   x: Length,
   clearance: Size,  // above the ground
   across: Speed,
   up: Speed,
   takeoff: Roll,  // without the jump's spring
-  // The crouch that the rider jumped from, which is 0 if a crest threw the board off.
-  jump_depth: Depth = 0,
+  launch: Launch,
   // The energy that crouching over a hollow since the jump would have cost on the ground. It's paid
   // at the landing, unless that's on a downward slope.
   crouch_cost: Size = 0,
@@ -101,11 +103,9 @@ fn Flight.speed(self) -> Speed { (@across * @across + @up * @up).isqrt() }
 pub fn Skater.energy(self, place: Plaza) -> Int {
   claim result == energy_of(place, @motion)
 
-  potential = 2 * gravity * place.ground_at(@x()).height
   match @motion {
-    :rolling(roll) => potential + roll.speed * roll.speed
-    :flying(air) =>
-      potential + 2 * gravity * air.clearance + air.across * air.across + air.up * air.up
+    :rolling(roll) => roll.energy(place)
+    :flying(flight) => flight.energy(place)
   }
 }
 
@@ -136,9 +136,8 @@ pub fn Skater.jump(edit self, place: Plaza) {
 
   :rolling(roll) = @motion else return
   if @depth == 0 { return }
-  var flight = roll.launched(place.ground_at(roll.x))
+  var flight = roll.launched(place.ground_at(roll.x), :jumped(@depth))
   flight.up += full_spring * @depth / stroke_ticks
-  flight.jump_depth = @depth
   self = Skater { motion: :flying(flight), stance: :standing, depth: 0 }
 }
 
@@ -159,7 +158,7 @@ pub fn Skater.step(edit self, place: Plaza) -> Landing? {
   }
 
   claim if old @motion is :rolling(_) and @motion is :flying(thrown) {
-    thrown.jump_depth == 0 and thrown.crouch_cost == 0
+    thrown.launch is :thrown_off and thrown.crouch_cost == 0
   }
 
   // Every flight ends by the rule of `Flight.landing`, with its last tick's stroke counted too, and
@@ -232,15 +231,23 @@ fn pumped(speed: Speed, bend: Int, rise: Length) -> Speed {
 fn Roll.energy(self, place: Plaza) -> Int {
   claim result == roll_energy(place, self)
 
-  @speed * @speed + 2 * gravity * place.ground_at(@x).height
+  @speed * @speed + height_energy(place.ground_at(@x).height)
 }
+
+fn Flight.energy(self, place: Plaza) -> Int {
+  @across * @across + @up * @up + height_energy(place.ground_at(@x).height + @clearance)
+}
+
+// The energy that a fall from this height turns into speed.
+fn height_energy(height: Length) -> Int { 2 * gravity * height }
 
 fn Roll.advanced(self, place: Plaza, depth: Depth) -> Motion {
   claim energy_of(place, result) <= roll_energy(place, self)
   claim if result is :flying(flight) { flight.takeoff == self }
 
   ground = place.ground_at(@x)
-  if is_thrown_off(ground, @speed, depth) and @launched(ground).flown(place) is some(flight) {
+  if is_thrown_off(ground, @speed, depth)
+      and @launched(ground, :thrown_off).flown(place) is some(flight) {
     return :flying(flight)
   }
 
@@ -264,7 +271,7 @@ fn Roll.rolled(self, place: Plaza) -> Roll {
   speed = slowed(@speed, rolling_friction)
   average = speed - gravity * here.tangent.up / one / (2 * ticks_per_second)
   x = @x + average * here.tangent.across / one / ticks_per_second
-  squared = speed * speed + 2 * gravity * (here.height - place.ground_at(x).height)
+  squared = speed * speed + height_energy(here.height - place.ground_at(x).height)
 
   // The board can't climb that far, so it stops here and will roll back.
   if squared < 0 { return Roll { x: @x, speed: 0 } }
@@ -285,7 +292,7 @@ fn Roll.coasted_to(self, place: Plaza, x: Length) -> Roll? {
   roll
 }
 
-fn Roll.launched(self, ground: Ground) -> Flight {
+fn Roll.launched(self, ground: Ground, launch: Launch) -> Flight {
   claim energy_over(ground, :flying(result)) <= energy_over(ground, :rolling(self))
 
   tangent = ground.tangent
@@ -296,6 +303,7 @@ fn Roll.launched(self, ground: Ground) -> Flight {
     across: @speed * tangent.across / one,
     up: @speed * tangent.up / one,
     takeoff: self,
+    launch,
   }
 }
 
@@ -321,12 +329,12 @@ fn Flight.flown(self, place: Plaza) -> Flight? {
 fn Flight.earned_energy(self, place: Plaza) -> Int? {
   claim if result is some(energy) { energy <= roll_energy(place, @takeoff) }
 
-  if @jump_depth == 0 { return @takeoff.energy(place) }
+  :jumped(depth) = @launch else return @takeoff.energy(place)
 
   // A jump also stands the rider up. Over a crest that has its cost, or each hop would make room
   // for another crouch.
   crest_bend = min(place.ground_at(@takeoff.x).bend, 0)
-  speed = pumped(@takeoff.speed, crest_bend, @jump_depth * rise_per_tick)
+  speed = pumped(@takeoff.speed, crest_bend, depth * rise_per_tick)
   prove speed.abs() <= @takeoff.speed.abs()
   prove speed * speed <= @takeoff.speed * @takeoff.speed
   there = try Roll { x: @takeoff.x, speed }.coasted_to(place, @x)
@@ -337,11 +345,11 @@ fn Flight.earned_energy(self, place: Plaza) -> Int? {
 // were free, each hop would make room for standing up there again.
 fn Flight.stroke_cost(self, place: Plaza, rise: Length) -> Size {
   ground = place.ground_at(@x)
-  if @jump_depth == 0 or rise >= 0 or ground.bend <= 0 { return 0 }
+  if @launch is :thrown_off or rise >= 0 or ground.bend <= 0 { return 0 }
 
   // A board that would have stopped short of here has no speed left to lose.
   earned = @earned_energy(place) else return 0
-  speed = max(earned - @crouch_cost - 2 * gravity * ground.height, 0).isqrt()
+  speed = max(earned - @crouch_cost - height_energy(ground.height), 0).isqrt()
   slower = pumped(speed, ground.bend, rise)
   speed * speed - slower * slower
 }
@@ -386,8 +394,8 @@ fn Flight.landing(self, ground: Ground, earned_energy: Int?) -> Landing {
   if slope is :downward { return Landing { slope, speed_before, speed_after: kept } }
 
   // The legs give way. Otherwise a hop onto each crest would climb it for nothing.
-  if earned_energy is some(earned) and earned - @crouch_cost >= 2 * gravity * ground.height {
-    squared = min(kept * kept, earned - 2 * gravity * ground.height)
+  if earned_energy is some(earned) and earned - @crouch_cost >= height_energy(ground.height) {
+    squared = min(kept * kept, earned - height_energy(ground.height))
     speed = max(squared - @crouch_cost, 0).isqrt()
     return Landing { slope, speed_before, speed_after: if kept < 0 { -speed } else { speed } }
   }

@@ -92,6 +92,7 @@ test "a landing keeps the part of the motion that runs along the surface" {
       across: across * meter,
       up: up * meter,
       takeoff: Roll { x: 0, speed: 0 },
+      launch: :thrown_off,
     }
 
     expect flight.landing(ground, earned_energy: none).speed_after == kept * meter

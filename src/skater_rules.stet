@@ -45,7 +45,7 @@ spec fn is_within(energy: Int, earned: Int?) -> Bool { earned is some(most) and 
 // that rolling there would have left, after the crouches before it. `rise` is -1 for crouching.
 spec fn cost_after_tick(place: Plaza, flight: Flight, rise: Int) -> Int {
   below = place.ground_at(flight.x)
-  is_charged = flight.jump_depth > 0 and rise == -1 and below.bend > 0
+  is_charged = flight.launch is :jumped(_) and rise == -1 and below.bend > 0
   if not is_charged { return flight.crouch_cost }
   earned = flight.earned_energy(place) else return flight.crouch_cost
   speed = max(earned - flight.crouch_cost - 2 * gravity * below.height, 0).isqrt()
@@ -106,7 +106,7 @@ pub spec fn is_fair_jump(place: Plaza, before: Skater, after: Skater) -> Bool {
   before.depth > 0
     and after.depth == 0
     and flight.takeoff == roll
-    and flight.jump_depth == before.depth
+    and flight.launch == :jumped(before.depth)
     and flight.crouch_cost == 0
     and flight.x == roll.x
     and flight.clearance == 0
@@ -141,7 +141,7 @@ spec fn lands_along_surface(place: Plaza, before: Skater, after: Skater) -> Bool
 spec fn jump_pays_only_downhill(place: Plaza, before: Skater, after: Skater) -> Bool {
   :flying(flight) = before.motion else return true
   match after.motion {
-    :flying(later) => later.takeoff == flight.takeoff and later.jump_depth == flight.jump_depth
+    :flying(later) => later.takeoff == flight.takeoff and later.launch == flight.launch
     :rolling(roll) => lands_downhill(flight, place.ground_at(flight.x).tangent)
       or roll_energy(place, roll) <= roll_energy(place, flight.takeoff)
   }

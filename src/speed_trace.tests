@@ -87,7 +87,7 @@ test "a jump that overshoots a hump, or is still in the air at the finish, doesn
 // The speed that the rider would have after falling to the floor of the hollows. What counts during
 // a jump is checked against a rolling rider above.
 fn speed_after_fall(rider: Skater, place: Plaza) -> F64 {
-  if rider.motion is :flying(flight) and flight.jump_depth > 0 {
+  if rider.motion is :flying(flight) and flight.launch is :jumped(_) {
     return F64(rider.lasting_energy(place)).sqrt()
   }
 
