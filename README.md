@@ -145,6 +145,7 @@ Overflow and indexes are checked at run time, and the proofs are about calls tha
 | In src/ | |
 |-|-|
 | units, plaza, skater | The ground at each stage, and the physics |
+| skater_landing | What a landing keeps |
 | skater_rules | The rules of motion that the physics is proved to keep |
 | lap, speed_trace | One timed ride, and its trace |
 | ghost | A best lap ridden again, and how another compares with it |
