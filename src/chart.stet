@@ -8,19 +8,20 @@ import ./wording { signed_kmh }
 
 const label_rows = 2
 
-// The bars reach the top at this speed, or at the lap's highest if that's more.
-const usual_top_speed = 10 * meter
+// A bar is full at this speed, or at the fastest of the trace's samples if that's more. The lap's
+// top speed may be higher than any sample.
+const usual_full_bar_speed = 10 * meter
 
 pub fn draw(edit frame: Frame, place: Plaza, record: Trace) {
   gains = record.gains()
   bar_rows = max(frame.rows - label_rows, 0)
-  top_speed = max(record.speeds.max() else 0, usual_top_speed)
+  full_bar_speed = max(record.speeds.max() else 0, usual_full_bar_speed)
   for i, hump in place.humps {
     (left, right) = (column_of(hump.from, frame), column_of(hump.to, frame))
     style = gain_style(gains.get(i))
     for column in left..right {
       speed = record.speeds.get(column * plaza.finish / frame.columns / sample_spacing) else break
-      draw_bar(edit frame, column, bar_rows, speed * bar_rows * 8 / top_speed, style)
+      draw_bar(edit frame, column, bar_rows, speed * bar_rows * 8 / full_bar_speed, style)
     }
 
     mark = if gave_most(gains) == i { "▲" } else if took_most(gains) == i { "▼" } else { "" }

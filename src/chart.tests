@@ -21,11 +21,11 @@ fn bar_height(frame: Frame, column: Int) -> Int {
 test "each bar is as high as the speed at its place, and there's none where the rider never got" {
   place = Plaza(each(1, 10))
   record = ride(place, each(Rider.good, :still)).speed_trace
-  top = record.speeds.sorted().last() else panic("it has no speeds")
+  fastest_sample = record.speeds.sorted().last() else panic("it has no speeds")
   frame = chart_of(place, record)
   for column in 0..columns {
     speed = record.speeds.get(2 * column) else 0
-    expect bar_height(frame, column) == 8 * rows * speed / max(top, 10 * meter)
+    expect bar_height(frame, column) == 8 * rows * speed / max(fastest_sample, 10 * meter)
   }
 }
 

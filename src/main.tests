@@ -543,7 +543,7 @@ test "the results compare me with a faster lap that another copy saved during mi
   expect ours.races(:good)
 }
 
-test "a time from before there were ghosts counts, and gets one only when it's beaten" {
+test "a time that's saved without a ghost counts, and gets one only when it's beaten" {
   run_as_written()
   record_file.save(Records.new())
   io.save(record_file.path(), `{"best_ticks":[[1,2336]]}`)
@@ -571,13 +571,15 @@ test "a ghost that's damaged, or whose time was changed, is missing, and the tim
   expect_no_ghost(best)
 }
 
-test "a time that was set by hops which no longer pay is kept, and its ghost is missing" {
+test "a time whose saved moves don't cross the stage is kept, and its ghost is missing" {
   run_as_written()
-  var earlier = Records.new()
-  _ = earlier.add(1, 2153, Frozen.of(json.encode_raw(moves_of(many_hops))))
-  record_file.save(earlier)
+
+  // Players have such times, from a version in which these hops paid off.
+  var saved = Records.new()
+  _ = saved.add(1, 2153, Frozen.of(json.encode_raw(moves_of(many_hops))))
+  record_file.save(saved)
   expect_no_ghost("21.53 s")
-  expect record_file.load() == earlier
+  expect record_file.load() == saved
 }
 
 test "a ghost that can't be saved is raced, and is saved with its time on quitting" {
@@ -683,7 +685,7 @@ test "a lap that couldn't be saved is my last lap, and its line gives way on a l
 
   expect not screen.contains("…")
 
-  // This is the screen from before there was such a line.
+  // With 12 rows, there's no room for the last lap's line or for the time results.
   expect state.screen(12).trim_end() == """
     Buckled Plaza   Stage 1 of 2   Best 22.36 s                  31.8 km/h   89.71 s
 

@@ -7,8 +7,9 @@ import extra/tui { Frame, Style }
 // One of the terminal's 256 colors.
 pub type Shade = u8
 
-// A cell that's full of this shade is drawn see-through, so it stands out even without colors.
-pub const mist: Shade = 93
+// A cell that's full of this shade is drawn see-through, so the ghost stands out even without
+// colors.
+pub const ghost_shade: Shade = 93
 
 // A block that fills this many eighths of a cell, from the bottom.
 pub const blocks = [" ", "▁", "▂", "▃", "▄", "▅", "▆", "▇", "█"]
@@ -65,7 +66,7 @@ pub fn Picture.paint(self, edit frame: Frame) {
 // Returns the cell's character, its ink and its background.
 fn Cell.look(self) -> (Str, Shade, Shade) {
   under = if @edge is some(edge) and edge.eighths >= 3 { some(edge.shade) } else { none }
-  if @upper == mist and @lower == mist { return ("▒", mist, @backdrop) }
+  if @upper == ghost_shade and @lower == ghost_shade { return ("▒", ghost_shade, @backdrop) }
   match (@upper, @lower) {
     (some(upper), some(lower)) => (if upper == lower { "█" } else { "▀" }, upper, lower)
     (some(upper), none) => ("▀", upper, under else @backdrop)

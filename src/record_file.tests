@@ -93,7 +93,7 @@ test "a damaged file is refused, and never overwritten" {
   expect io.read_text(path()) == damaged
 }
 
-test "a file that the game really wrote is read, with the stage that it reached" {
+test "a file that has only times is read, with the stage that it reached" {
   run_as_written()
   io.make_private_folders(folder())
   io.save(path(), `{"best_ticks":[[1,2243]]}`)
@@ -101,7 +101,7 @@ test "a file that the game really wrote is read, with the stage that it reached"
   expect load().newest_stage() == 2
 }
 
-test "a ghost that was saved when ghosts were new still crosses its stage in its time" {
+test "a ghost that's written out as players have it saved crosses its stage in its time" {
   run_as_written()
   ticks = [
     160, 261, 361, 461, 559, 652, 743, 830, 920, 1007, 1096, 1184, 1259, 1324, 1388, 1456, 1517,

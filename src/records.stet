@@ -7,7 +7,7 @@ pub type Ticks = Int where 1 <= it <= 1 << 56
 
 pub type Records {
   pub readonly best_ticks: Map<Stage, Ticks>,
-  // A time that was saved before there were ghosts has none.
+  // A time may have none, since early versions of the game saved only times.
   pub readonly ghosts: Map<Stage, Recording> = Map(),
 }
 

@@ -73,7 +73,7 @@ test "the header shows the rider's speed, and the results show the highest" {
   expect game.screen.contains("at most {kmh(game.app.lap.top_speed)} km/h")
 }
 
-test "the results' top speed counts a flight from the ramp, and leaves the gains as they were" {
+test "a jump on the ramp counts for the results' top speed, and the gains begin at its foot" {
   var game = Game()
   game.ride(by_keys("120j"), until: 167)
   expect game.header_items().has("18.4 km/h") and game.app.lap.skater.motion is :flying(_)

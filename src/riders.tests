@@ -113,7 +113,7 @@ pub const good_keys = """
 // Stands up in the hollow before hump 4, hops, crouches in the air and stands up again.
 pub const one_hop = "976w 996j 996s 1004w"
 
-// A lap with fourteen such hops. It took 21.53 s when a crouch in the air was free.
+// A lap with fourteen such hops. It would take 21.53 s if a crouch in the air were free.
 pub const many_hops = """
   144w 164j 164s 172w 178j 178s 182j 182s 190w 262s 360w 382j 382s 386w 388j 388s 392w 394j 394s
   398w 460s 554w 576j 576s 580w 582j 582s 586w 588j 588s 592w 650s 738w 760j 760s 764w 766j 766s

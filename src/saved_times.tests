@@ -9,7 +9,7 @@ import ./riders {
 }
 import ./units { centimeter, meter }
 
-test "a stage rides exactly as it did when its times were saved" {
+test "the good rider takes the pinned time on three stages" {
   expect [1, 2, 10].map(stage => ride(Plaza(stage), :good).ticks) == [2236, 2161, 2133]
 }
 
@@ -44,16 +44,16 @@ fn Pinned.expect_same(self) {
   expect (ended.ticks, hashed(0, numbers)) == (@ticks, @path)
 }
 
-test "laps with jumps, flights off crests, rolling back and a stall ride exactly as they did" {
+test "laps with jumps, flights off crests, rolling back and a stall keep to their pinned paths" {
   pinned_laps[each(0..pinned_laps.size)].expect_same()
 }
 
-test "a lap that pays for crouching in the air rides exactly as it did" {
+test "a lap that pays for crouching in the air keeps to its pinned path" {
   Pinned { stage: 1, rider: by_keys(many_hops), ticks: 1665, path: 838881433 }.expect_same()
 }
 
-// The moves of each of the `finishers`, as they were saved when any crouch in the air was free.
-const earlier_ghosts: [Str; 4] = [
+// The moves of each of the `finishers`, written out as a player's saved ghosts would be.
+const saved_ghosts: [Str; 4] = [
   good_keys,
   """
     166w 268s 368w 468s 567w 661s 753w 842s 934w 1024s 1116w 1207s 1285w 1353s 1422w 1493s 1557w
@@ -74,9 +74,9 @@ const earlier_ghosts: [Str; 4] = [
     """,
 ]
 
-test "earlier ghosts that have no crouch to pay for still cross in their times" {
+test "saved ghosts cross in their pinned times" {
   i = each(0..finishers.size)
-  recording = Frozen.of(json.encode_raw(moves_of(earlier_ghosts[i])))
+  recording = Frozen.of(json.encode_raw(moves_of(saved_ghosts[i])))
   expect replay(recording, Plaza(1), finishers[i].1) is not none
 }
 
@@ -125,7 +125,7 @@ test "the pinned laps meet every kind of takeoff and landing, and a stall" {
   expect seen == Set.of(Event.all)
 }
 
-test "the ground is exactly as it was, from the first stage to the last" {
+test "the ground keeps its pinned shape, from the first stage to the last" {
   var hash = 0
   for stage in [1, 2, 3, 10, 100, 10_000, plaza.last_stage] {
     place = Plaza(stage)

@@ -1,6 +1,6 @@
 // The plaza, the rider and the ghost, seen from the side.
 import extra/tui { Frame, Style }
-import ./picture { Picture, Shade, mist }
+import ./picture { Picture, Shade, ghost_shade }
 import ./plaza { Plaza }
 import ./skater { Skater }
 import ./units { centimeter }
@@ -61,10 +61,12 @@ pub fn draw(edit frame: Frame, place: Plaza, rider: Skater, ghost: Skater?) {
 
   draw_ground(edit picture, camera, place)
   draw_sprite(edit picture, plaza.finish / column_width - camera.left, camera.floor, flag)
-  if ghost is some(figure) { draw_rider(edit picture, camera, place, figure, tint: mist) }
+  if ghost is some(figure) {
+    draw_rider(edit picture, camera, place, figure, tint: ghost_shade)
+  }
 
   // The cues cover the bottom row.
-  is_ghost_in_view = picture.has_pixel(mist, from_row: 1)
+  is_ghost_in_view = picture.has_pixel(ghost_shade, from_row: 1)
   draw_rider(edit picture, camera, place, rider)
   picture.paint(edit frame)
   if ghost is some(figure) and not is_ghost_in_view {
@@ -159,7 +161,7 @@ fn draw_sprite(edit picture: Picture, left: Int, bottom: Int, rows: [Str], tint:
 // Says on which side of the picture the ghost is.
 fn draw_ghost_mark(edit frame: Frame, position: (Int, Int)) {
   (column, y) = position
-  style = Style { color: :numbered(231), background: :numbered(mist), bold: true }
+  style = Style { color: :numbered(231), background: :numbered(ghost_shade), bold: true }
   if column < 0 {
     frame.put(0, 0, "← ghost", style)
   } else if column >= frame.columns {

@@ -34,7 +34,7 @@ test "the ghost has a shade of its own, and is drawn behind the rider" {
   path = path_of(:jumping)
   for tick in 0..path.size by 50 {
     alone = drawn((80, 16), path[tick], none)
-    expect cells_with(alone, [mist]).is_empty()
+    expect cells_with(alone, [ghost_shade]).is_empty()
     expect drawn((80, 16), path[tick], path[tick]).runs() == alone.runs()
   }
 }
@@ -44,7 +44,7 @@ test "the ghost is drawn with its own place, height and crouch" {
   for ghost in path.filter(each => 0 < each.x() < 7 * units.meter) {
     columns_ahead = ghost.x() / column_width - waiting.x().floor_div(column_width)
     as_rider = cells_with(drawn((80, 20), ghost, none), rider_shades)
-    expect cells_with(drawn((80, 20), waiting, ghost), [mist])
+    expect cells_with(drawn((80, 20), waiting, ghost), [ghost_shade])
       == as_rider.map(((column, row)) => (column + columns_ahead, row))
   }
 }
@@ -68,10 +68,10 @@ test "either the ghost or a mark on its side can be seen" {
 
         if frame.text().contains("ghost") {
           mark = sides.first_where(side => frame.text().contains(side)) else panic("{frame.text()}")
-          expect cells_with(frame, [mist]).size == mark.char_count()
+          expect cells_with(frame, [ghost_shade]).size == mark.char_count()
           marks.add(mark)
         } else if (ghost.x() - rider.x()).abs() > 7 * column_width {
-          expect not cells_with(frame, [mist]).is_empty()
+          expect not cells_with(frame, [ghost_shade]).is_empty()
         }
       }
     }

@@ -382,7 +382,8 @@ test "a crouch in the air costs what it would on the ground, over a hollow and i
 }
 
 test "a hop that ends higher than its speed could have climbed goes back to where it began" {
-  // The first used to end 14 cm too high, and the second to roll on over the crest.
+  // If they stayed where they land, the first would have gained height, and the second would get
+  // over the crest.
   (stage, x, speed) =
     each((1, 12_530 * centimeter, 150 * centimeter), (10, 2916 * centimeter, 275 * centimeter))
   place = Plaza(stage)
