@@ -27,7 +27,7 @@
 These are the rules that neither SPEC.md nor README.md gives.
 
 ### Riding
-- A lap begins crouched, on a ramp 1.35 m high.
+- A lap begins in a crouch, on a ramp 1.35 m high.
 - Standing up or crouching takes 0.24 s, and gains most when it's centered on the hollow or crest.
 - The wheels and the air take a little speed all the time.
 - A jump is as strong as the crouch was deep, and leaves me standing. Space does nothing when I'm
@@ -83,10 +83,12 @@ These are the rules that neither SPEC.md nor README.md gives.
 - At 80 by 24, no advice or result is cut short, and all the results fit beside a warning.
 - On a lower screen, the last lap's line goes first. The time results then get only the rows that the
   other results can spare, which keep one for the trace's bars.
-- A header that doesn't fit leaves out the title, then the best time, then the stage.
-- A number that doesn't fit is left out whole on every screen, and that includes a crest's number at
-  either end of the strip and a gain that's too wide for its hump. In the trace, a hump's number stays
-  wherever it fits, even if its ▲ or ▼ doesn't, and takes its mark with it if it goes.
+- From 24 columns up, the speed and the clock are always shown whole. A header that doesn't fit leaves
+  out the title, then the best time, then the stage.
+- From 24 columns up, every number is whole or left out, before, during and after a lap. That includes
+  a crest's number at either end of the strip, and a gain that's too wide for its hump. In the trace, a
+  hump's number stays wherever it fits, even if its ▲ or ▼ doesn't, and takes its mark with it if it
+  goes. In the results' lines and differences, numbers are whole or left out at any width.
 
 ### Saving
 - If the file can't be read at the start, the game doesn't start, and leaves the file alone.

@@ -1,156 +1,149 @@
 # Skating the Buckled Plaza
 
-A skateboarding game for the terminal. Tree roots have lifted a tiled plaza into fourteen humps, and
-you cross it without pushing: stand up in each hollow, and crouch over each crest. Each time that you
-finish, the roots grow a stage, and your old rhythm fits a little less.
+This is a skateboarding game for the terminal. Tree roots have lifted a tiled plaza into fourteen
+humps, and you race the clock across it without ever pushing. You get your speed by pumping, which
+means standing up in each hollow and crouching over each crest. Each time that you finish, the roots
+grow a stage, and your old rhythm fits a little less.
+
+## A first lap
+Build the game and start it from this folder. It looks best with 256 colors and at least 80 columns by
+24 rows.
 
     stet build
     tmp/main
 
-It looks best with 256 colors and at least 80 columns by 24 rows. Down to 24 columns, every number is
-whole or left out, and the header keeps the speed and the clock.
+With no saved times, you begin on stage 1, at the top of a ramp. The clock is at the top right, and
+this advice is under the plaza:
 
-| Key | |
+    No pushing! Stand up (↑) in each hollow, and crouch (↓) over each crest.
+
+Press Enter to roll in. Then tap w as you reach each ↑ in the strip under the plaza, and s as you
+reach each ↓. In this lap, each key comes when the clock reads so many seconds:
+
+    hump     1     2     3     4     5     6     7     8     9    10    11    12    13    14
+    w      1.6   3.6   5.6   7.4   9.2  11.0  12.6  13.9  15.2  16.4  17.8  19.0  20.1  21.1
+    s      2.6   4.6   6.5   8.3  10.1  11.8  13.2  14.6  15.7  17.1  18.5  19.6  20.6  21.7
+
+That lap's results begin like this. Yours will differ with your timing.
+
+    Across in 23.24 s. That's the time to beat on this stage.
+    ▲ Hump 6 gave the most: +2.6 km/h.
+    ▼ Hump 14 took the most: -3.6 km/h.
+
+Press Enter to go on to stage 2, or q to quit. If you run out of speed on the way, r starts again.
+
+## How to play
+| Key | What it does |
 |-|-|
-| Enter | Roll in. After a finish, let the roots grow. |
-| ↑ or w | Stand up. The strip under the plaza shows where. |
-| ↓ or s | Crouch. Tap it, since a stance lasts until you change it. |
-| Space | Jump, from a crouch. Aim for the far side of a hump. |
-| ← → | Before a lap, choose any stage that you've reached, to beat its best time. |
-| g | Hide or show the ghost. |
-| r, p, q | Ride the same stage again, pause, quit. |
+| Enter | It rolls you in, or carries on after a pause. After a finish, it lets the roots grow. |
+| ↑ or w | You stand up. |
+| ↓ or s | You crouch. A tap is enough, since a stance lasts until you change it. |
+| Space | You jump, if you're crouched. |
+| ← and → | Before a lap, they choose any stage that you've reached. |
+| g | It hides or shows the ghost. |
+| r | It starts the same stage again. |
+| p | It pauses, or carries on. |
+| q | It quits. |
 
 A capital letter does the same as its small one, so Caps Lock does no harm.
 
-A jump pays off only if it lands on a downward slope. If it lands flat or uphill, any crouching that
-you did in the air over a hollow costs what it would have cost on the ground below you. That used to
-be free, and the best times from then are all kept. A ghost that no longer crosses in exactly its time
-counts as missing, until you beat that time.
+**Aim a jump at the far side of a hump,** since it pays off only if it lands on a downward slope. If it
+lands flat or uphill, any crouching that you did in the air over a hollow costs what it would have cost
+on the ground below you.
 
-The trace along the bottom shows your speed, and what each hump gave or took in km/h. ▲ and ▼ mark
-the most of each. A good first lap takes about 23 seconds.
+**The trace** along the bottom shows your speed, and what each hump gave or took in km/h. The marks ▲
+and ▼ show which gave and took the most.
 
-The lap that sets a stage's best time becomes its ghost, a purple figure that rides beside you the
-next time. After each hump you're told how far ahead or behind you are, and the results show the
-seconds that each hump won or lost. A time from before there were ghosts has none until you beat it.
+**The ghost** is a purple figure that rides beside you. It's the lap that set the stage's best time, and
+only a faster one replaces it. After each hump you're told how far ahead or behind you are, and the
+results show the seconds that each hump won or lost.
 
-Under the verdict, the results say how much faster or slower you were than your last lap, which is
-the latest that you finished since starting the game. There's no such line if that lap was on another
-stage, or if the screen is too low for all the results.
+**The results** begin with a verdict, which compares your time with the stage's best. The next line
+compares it with your last lap, which is the latest that you finished since starting the game. There's
+no such line if that lap was on another stage.
 
-Best times and their ghosts are saved in `buckled-plaza/records.json`, under `$XDG_STATE_HOME` or
-`~/.local/state`. Copies of the game that run at the same time share it. Whenever one finishes a lap,
-it picks up the others' times, and puts back any best time that the file has lost. So to take the roots
-back to the first stage, quit every copy, and then delete the file. Once this version has saved, one
-from before there were ghosts refuses the file, and leaves it alone.
+## Where your times are kept
+Best times and their ghosts are saved in `buckled-plaza/records.json`, under `$XDG_STATE_HOME` or else
+`~/.local/state`. The game won't start if neither that variable nor `HOME` is set.
 
-If `records.json` is a link that leads out of its folder, the game refuses it as "access is denied",
-and doesn't start. To keep the times elsewhere, link the `buckled-plaza` folder instead.
+Copies of the game that run at the same time share the file. Whenever one finishes a lap, it picks up
+the others' times, and puts back any best time that the file has lost. So to take the roots back to the
+first stage, quit every copy, and then delete the file.
 
-## What's proved
-These hold for every move and every tick. They're about the values that the game works out. Reading
-the keys, drawing the screen and using the file are only tested.
+To keep the times elsewhere, make the `buckled-plaza` folder a link. If `records.json` itself is a link
+that leads out of its folder, the game says "access is denied", and doesn't start.
 
-**Speed**
-- A lap begins at rest on the ramp, and the board only moves as the clock runs.
-- Apart from a jump, you gain speed only by losing height, by standing up in a hollow or by crouching
-  over a crest, whichever way you're rolling.
-- A pump adds at most 2% to your speed in a tick, which is a hundredth of a second. The gentler the
-  curve, the lower that limit. On level tiles or in the air it adds nothing.
-- A jump needs a crouch on the ground. It adds speed only straight up, in proportion to the crouch,
-  and 2.8 m/s at most.
-- A landing keeps no more than the motion along the surface, and all of that on a downward slope. A
-  slope is downward if it falls by at least 1 in 20 in the direction that the board was flying, or
-  in either direction after a hop straight up.
-- A jump that lands anywhere else leaves you with no more speed and height together than you had
-  before it. That includes all ground that rises ahead of you, even if you bounce back.
-- Such a jump also pays for every tick of crouching in the air over a hollow, or is left at rest. The
-  price is what the pump's formula takes on the ground below, and any other stroke in the air is free.
-  That the formula is given the speed of a board rolling there is only tested.
+### If you have times from an earlier version
+They're all kept, though some may be hard to beat. In earlier versions, some flat and uphill landings
+kept more speed, and any crouch in the air was free.
 
-**Stages and times**
-- A stage always has the same ground, and that doesn't change as a lap is ridden.
-- Restarting begins a fresh lap on the same stage, choosing a stage begins one there, and letting the
-  roots grow begins one on the next stage, if there is one. Each keeps the best times.
-- No stage can be ridden before it's been reached.
-- A lap sets a time only by finishing, and only on the stage that was ridden. No other lap can begin
-  until it has its verdict.
-- The verdict and its margin come from the faster of two bests on that stage: the one that this copy
-  of the game knew, and the one that it found in the file. So a lap is never called the best if a
-  time as fast was found.
-- After a finish, this copy has the fastest time for every stage, out of its own, those that it found
-  and the new lap's. None of its best times is ever lost or made slower.
+The earliest versions saved no ghosts, and a ghost that no longer crosses in exactly its time counts as
+missing. Such a stage gets a ghost when you beat its time. Once this version has saved, a version
+without ghosts refuses the file, and leaves it alone.
 
-**The ghost**
-- A lap records every move that changes it. Those moves become the stage's ghost if the lap is the
-  new best, and never otherwise.
-- When this copy takes in the file's times, each keeps its own ghost, or its lack of one. Of equal
-  times, the file's stands.
-- The ghost that you race is replayed from the moves that are kept with that stage's best time. That
-  it crosses the stage in exactly that time is checked at every replay.
-- A hump is crossed at the tick that first reaches the hollow after it, and that's never rewritten.
-  The gap is your clock minus the ghost's at your latest crossing.
-- The results use the ghost of the time that the verdict was judged against. Each difference is your
-  time on a hump minus that ghost's, and they add up to exactly the verdict's margin.
-- The humps that are picked as winning and losing the most time have the smallest and the largest
-  difference. Of equal ones, the earliest is picked.
-- Hiding or showing the ghost leaves your lap and the ghost as they were.
+## What's proved, and what's only tested
+The proofs are about the values that the game works out, and they cover every move and every tick.
+Overflow and indexes are checked as the game runs, and the proofs are about calls that pass those
+checks. To check the proofs and run the tests, use these commands:
 
-**The last lap**
-- The game starts with no last lap. A lap that you finish becomes the last lap when you begin another.
-  Nothing else replaces it: not a stall, an abandoned lap or another copy's time.
-- A finish is compared with the last lap if both were on the same stage, and never otherwise. The
-  margin is exactly the difference between their times.
+    stet prove --thorough
+    stet test --thorough --scripts
 
-**The trace**
-- Every 25 cm, it records your speed when you first get there, and never rewrites it. So it leaves out
-  your speed over ground that you ride again after rolling back.
-- It does the same at each hollow that you roll through. If you fly over one, your height counts as
-  speed, and only an upper limit is proved: it never counts for more than you had before taking off.
-- A hump's gain is the speed at the hollow after it minus the speed at the hollow before it. A
-  finished lap has a gain for every hump. After a stall, the furthest hump ends at no speed.
-- The humps that are picked as giving and taking the most have the largest and the smallest gain.
-- The lap's top speed is kept apart from the trace. It's exactly the highest that you've had after any
-  move or tick, wherever you were and whichever way you were going.
+### It's proved that
+- **You never get speed for nothing.** A lap starts at rest. Apart from a jump, you speed up only by
+  losing height or by pumping on a curve, which adds at most 2% in a hundredth of a second.
+- **A jump pays off only on a downward slope.** It adds at most 2.8 m/s, straight up, and a landing
+  keeps no more than the motion along the surface. A downward slope keeps all of that. Anywhere else,
+  you end with no more speed and height together than you had before it, and any crouching in the air
+  over a hollow is paid for out of your speed.
+- **Times are compared fairly.** A stage always has the same ground, and can't be ridden before it's
+  reached. Only a finish sets a time, and only on its own stage.
+- **The verdict is true.** It uses the faster of the best that the game knew and the best that it found
+  in the file. No best time that the running game knows is ever lost or made slower.
+- **A time keeps its own ghost.** A lap's moves become the ghost just when it sets a best time, and
+  hiding or showing the ghost leaves your lap alone. That a ghost crosses in exactly its time is
+  checked at every replay.
+- **The comparisons are exact.** The fourteen differences add up to the verdict's margin. The gap to
+  the ghost and the margin to your last lap are the true differences between the times.
+- **The trace follows the ride.** It records your speed when you first reach each place. The humps
+  that are picked for their gain or their time have the largest and the smallest, and the top speed is
+  the highest that you had.
 
-Overflow and indexes are checked at run time, and the proofs are about calls that pass those checks.
-
-## What's only tested
-- **That you get the speed that you've earned.** For rolling, flying and landing flat or uphill, the
-  proofs only set upper limits. The pump's formula is proved, but that a ride really gains by it is
-  tested. So are friction, how far the board goes in a tick, being thrown off a crest, when a lap
-  stalls, and when you're put back where you jumped.
-- **The ground's shape.** The proofs take its heights, slopes and curves as given. That they agree
-  with each other is tested, as is that the roots grow slowly and spoil an old rhythm, and that a
-  sample of stages up to the last can be crossed.
-- **That a hop which lands flat or uphill is no faster than rolling,** and doesn't get you over a
-  hump that you're too slow for. The proofs alone would let a jump skip friction. Both are tested on
-  three stages. That hops in a hollow never beat the best single stand is tested on two, and that the
-  trace counts a jump over a hollow as if you had rolled is tested on one.
-- **That saved times stay fair.** The file doesn't say which physics set them. Instead,
-  src/saved_times.tests pins the ground, and every tick of laps with each kind of takeoff and
-  landing. A change that none of those laps meets would pass it. Times from earlier versions are
-  kept, though some flat and uphill landings kept more then, and any crouch in the air was free.
-- **That a replay is the very lap that was recorded,** at every tick, so that a real ghost is never
-  taken for a missing one. That's tested with jumps, rolling back, being put back and random keys. So
-  are the figure keeping to your clock, and that your lap rides the same with a ghost as without.
-- **That 1,000 ghosts are quick.** test/many_ghosts.stet times the built game's start and a finish.
-- **That times and ghosts are saved, and found again at each finish.** That's tested with a crash,
-  several copies at once, a file that's replaced or deleted during a lap, and a disk that's full or
-  read-only.
-- **The keys and the screen:** that each key makes its move, that the words and bars show the proved
-  values, that no number is cut, and that the last lap's line pushes no other result off the screen.
+### It's only tested that
+- **You get the speed that you've earned.** The proofs mostly set upper limits. Tests check that a ride
+  really gains by pumping, and they cover friction, how far the board goes in a tick, being thrown off
+  a crest, stalling and being put back where you jumped.
+- **A hop that lands flat or uphill is no faster than rolling.** The proofs alone would let it skip
+  friction. On up to three stages, tests compare a rolling rider with such hops, with the price of a
+  crouch in the air, and with what the trace records for a jump over a hollow.
+- **The ground has the right shape.** Its heights, slopes and curves agree, the roots grow slowly and
+  spoil an old rhythm, and a sample of stages up to the last can be crossed.
+- **Saved times stay fair.** The file doesn't say which physics set them, so src/saved_times.tests pins
+  the ground, and laps with each kind of takeoff and landing. A change that none of those laps meets
+  would pass.
+- **A ghost rides just as its lap did,** keeps to your clock, and doesn't change how you ride.
+- **Times and ghosts are saved and found again,** even with a crash, several copies at once, a failing
+  disk, or a file that's replaced or deleted. With 1,000 ghosts, the game still starts and finishes
+  quickly.
+- **The keys and the screen work.** Each key makes its move, the words and bars show the proved values,
+  and no number is cut.
 
 ## The code
-| In src/ | |
+NOTES.md has the game's other rules. A module's tests are beside it, in a .tests file of the same name.
+
+| In src/ | What's there |
 |-|-|
-| units, plaza, skater | The ground at each stage, and the physics |
-| skater_landing | What a landing keeps |
+| units, plaza | The units, and the ground at each stage |
+| skater, skater_landing | The physics, and what a landing keeps |
 | skater_rules | The rules of motion that the physics is proved to keep |
 | lap, speed_trace | One timed ride, and its trace |
 | ghost | A best lap ridden again, and how another compares with it |
 | records, record_file | Best times and their ghosts, and their file |
-| app, main | The game's state, and the terminal |
+| app, main | The game's state, and the terminal that it runs on |
 | view, controls | The clock and the choice of screen, and the keys |
-| header, lap_screen, results, widgets | The parts of the screen |
-| scene, picture, chart, wording | Drawing |
+| header, lap_screen, results, widgets | The parts of the screen, and what they share |
+| scene, picture, chart, wording | The drawing of the plaza, the trace and the numbers |
+| riders.tests | The players that the tests use |
+| saved_times.tests, small_screens.tests | Tests of the pinned laps, and of what fits on a screen |
+
+The scripts in test/ run the built game on a terminal.

@@ -98,6 +98,28 @@ test "a best time is saved, and the next run begins on the grown plaza" {
   expect record_file.load().ghosts.keys() == [1]
 }
 
+test "the first lap in README.md goes as it says" {
+  run_as_written()
+  type_a_lap(1s, by_keys("""
+    160w 260s 360w 460s 560w 650s 740w 830s 920w 1010s 1100w 1180s 1260w 1320s 1390w 1460s 1520w
+    1570s 1640w 1710s 1780w 1850s 1900w 1960s 2010w 2060s 2110w 2170s
+    """))
+  Stdin.after(30s, "q")
+  (screen, exit_code) = tasks.all(
+    () => {
+      _ = tasks.sleep(29s)
+      shown_so_far().frame(0).text()
+    },
+    () => main(),
+  )
+
+  expect exit_code == 0 and screen.contains("""
+    Across in 23.24 s. That's the time to beat on this stage.
+    ▲ Hump 6 gave the most: +2.6 km/h.
+    ▼ Hump 14 took the most: -3.6 km/h.
+    """)
+}
+
 test "each best time is saved as soon as it's set" {
   run_as_written()
   type_a_lap(1s, :pumping(30))
