@@ -135,7 +135,7 @@ fn Game.expect_whole_numbers(edit self) {
 test "from 24 columns up, every number is whole or left out, before, during and after a lap" {
   set_time_limit(120s)
   var game = against(:good)
-  match each(0..8) {
+  match each(0..9) {
     0 => game.press(right)
     1 => game.ride(by_keys(one_hop), until: 1020)
     2 => game.ride(:jumping, until: 2000)
@@ -146,6 +146,7 @@ test "from 24 columns up, every number is whole or left out, before, during and 
     4 => game.ride(:recovering)
     5 => game.finish(:recovering)
     6 => game.ride(by_keys("120j"))
+    7 => game.finish(:jumping)
     else => game = Game(plaza.last_stage, best_times([(plaza.last_stage, slowest)]))
   }
 
